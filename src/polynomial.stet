@@ -1,0 +1,176 @@
+// Polynomials in s, with whole coefficients of any size.
+import big { Integer }
+
+// The coefficients start with the constant. The last isn't zero, so zero itself has none.
+pub type Polynomial { pub readonly coefficients: List<Integer> }
+  claim @coefficients.size == 0 or @coefficients[@coefficients.size - 1].value() != 0
+
+// What a polynomial comes to for one value of s.
+pub spec fn Polynomial.at(self, s: Int) -> Int { sum_of_terms(@coefficients, s) }
+
+spec fn sum_of_terms(coefficients: [Integer], s: Int) -> Int {
+  last = coefficients.last() else return 0
+  highest = coefficients.size - 1
+  sum_of_terms(coefficients[..highest], s) + last.value() * s.power(highest)
+}
+
+pub fn Polynomial.zero() -> Polynomial {
+  claim every s: Int { result.at(s) == 0 }
+
+  Polynomial { coefficients: [] }
+}
+
+pub fn Polynomial.term(coefficient: Integer, power: Size) -> Polynomial {
+  claim every s: Int { result.at(s) == coefficient.value() * s.power(power) }
+  claim result.is_zero() == (coefficient.value() == 0)
+
+  if coefficient.is_zero() { return Polynomial.zero() }
+  var coefficients = List<Integer>()
+  add_term(edit coefficients, coefficient, power)
+  Polynomial { coefficients }
+}
+
+pub fn Polynomial.is_zero(self) -> Bool { @coefficients.is_empty() }
+
+pub fn Polynomial.highest_power(self) -> Size {
+  require not @is_zero()
+
+  @coefficients.size - 1
+}
+
+pub fn Polynomial.lowest_power(self) -> Size {
+  require not @is_zero()
+
+  @coefficients.find_where(each => not each.is_zero()) else panic("the last one isn't zero")
+}
+
+fn add_term(edit coefficients: List<Integer>, coefficient: Integer, power: Size) {
+  claim every s: Int {
+    sum_of_terms(coefficients, s)
+      == sum_of_terms(old coefficients, s) + coefficient.value() * s.power(power)
+  }
+
+  claim if (old coefficients).size <= power {
+    coefficients.size == power + 1 and coefficients[power].value() == coefficient.value()
+  }
+
+  while coefficients.size <= power {
+    invariant every s: Int {
+      sum_of_terms(coefficients, s) == sum_of_terms(old coefficients, s)
+    }
+
+    coefficients.push(Integer.from_int(0))
+  }
+
+  sum = coefficients[power].add(coefficient)
+  prove every s: Int {
+    sum_of_terms(coefficients.with_item_at(power, sum), s)
+      == sum_of_terms(coefficients, s) + coefficient.value() * s.power(power)
+  } by {
+    one_term_changes(coefficients, power, sum, s)
+  }
+
+  coefficients[power] = sum
+}
+
+proof fn one_term_changes(coefficients: [Integer], power: Int, new: Integer, s: Int) {
+  require 0 <= power < coefficients.size
+  claim sum_of_terms(coefficients.with_item_at(power, new), s)
+    == sum_of_terms(coefficients, s) + (new.value() - coefficients[power].value()) * s.power(power)
+
+  if power < coefficients.size - 1 {
+    one_term_changes(coefficients[..coefficients.size - 1], power, new, s)
+  }
+}
+
+// Adds factor * s^shift * other, which is the step that multiplying and dividing repeat.
+fn Polynomial.add_multiple(edit self, other: Polynomial, factor: Integer, shift: Size) {
+  claim every s: Int {
+    @at(s) == (old self).at(s) + factor.value() * s.power(shift) * other.at(s)
+  }
+
+  if factor.is_zero() { return }
+  for power, coefficient in other.coefficients {
+    invariant every s: Int {
+      sum_of_terms(@coefficients, s)
+        == (old self).at(s)
+          + factor.value() * s.power(shift) * sum_of_terms(other.coefficients[..power], s)
+    }
+
+    prove every s: Int { s.power(shift + power) == s.power(shift) * s.power(power) } by {
+      power_of_sum(s, shift, power)
+    }
+
+    add_term(edit @coefficients, coefficient.mul(factor), shift + power)
+  }
+
+  drop_highest_zeros(edit @coefficients)
+}
+
+fn drop_highest_zeros(edit coefficients: List<Integer>) {
+  claim every s: Int {
+    sum_of_terms(coefficients, s) == sum_of_terms(old coefficients, s)
+  }
+
+  claim coefficients.size == 0 or coefficients[coefficients.size - 1].value() != 0
+
+  while coefficients.last() is some(last) and last.is_zero() {
+    invariant every s: Int {
+      sum_of_terms(coefficients, s) == sum_of_terms(old coefficients, s)
+    }
+
+    _ = coefficients.pop()
+  }
+}
+
+pub fn Polynomial.plus(take self, other: Polynomial) -> Polynomial {
+  claim every s: Int { result.at(s) == (old self).at(s) + other.at(s) }
+
+  @add_multiple(other, Integer.from_int(1), 0)
+  self
+}
+
+pub fn Polynomial.negated(self) -> Polynomial {
+  claim every s: Int { result.at(s) == -@at(s) }
+
+  var negated = Polynomial.zero()
+  negated.add_multiple(self, Integer.from_int(-1), 0)
+  negated
+}
+
+pub fn Polynomial.times(self, other: Polynomial) -> Polynomial {
+  claim every s: Int { result.at(s) == @at(s) * other.at(s) }
+
+  var product = Polynomial.zero()
+  for power, coefficient in @coefficients {
+    invariant every s: Int {
+      product.at(s) == sum_of_terms(@coefficients[..power], s) * other.at(s)
+    }
+
+    product.add_multiple(other, coefficient, power)
+  }
+
+  product
+}
+
+// Writes the highest power first, as in "2s^3 - s + 4".
+pub Polynomial is Shown {
+  fn text(self) -> Text {
+    if @is_zero() { return "0" }
+    var text = ""
+    for power, coefficient in reverse @coefficients {
+      if coefficient.is_zero() { continue }
+      if text.is_empty() {
+        if coefficient.negative { text.add("-") }
+      } else {
+        text.add(if coefficient.negative { " - " } else { " + " })
+      }
+
+      if power == 0 or coefficient.magnitude.to_u64() != 1 { text.add("{coefficient.magnitude}") }
+      if power >= 1 { text.add("s") }
+      if power >= 2 { text.add("^{power}") }
+    }
+
+    text
+  }
+}
