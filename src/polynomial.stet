@@ -1,5 +1,6 @@
 // Polynomials in s, with whole coefficients of any size.
 import big { Integer }
+import ./fraction
 
 // The coefficients start with the constant. The last isn't zero, so zero itself has none.
 pub type Polynomial { pub readonly coefficients: List<Integer> }
@@ -43,6 +44,8 @@ pub fn Polynomial.lowest_power(self) -> Size {
 
   @coefficients.find_where(each => not each.is_zero()) else panic("the last one isn't zero")
 }
+
+pub fn Polynomial.highest_coefficient(self) -> read Integer { @coefficients[@highest_power()] }
 
 fn add_term(edit coefficients: List<Integer>, coefficient: Integer, power: Size) {
   claim every s: Int {
@@ -151,6 +154,72 @@ pub fn Polynomial.times(self, other: Polynomial) -> Polynomial {
   }
 
   product
+}
+
+// Returns the quotient, for a divisor that's known to leave no remainder.
+pub fn Polynomial.divided_exactly(self, divisor: Polynomial) -> Polynomial {
+  require not divisor.is_zero()
+  claim every s: Int { result.at(s) * divisor.at(s) == @at(s) }
+
+  var quotient = List<Integer>(), rest = copy self
+  while not rest.is_zero() {
+    invariant every s: Int {
+      sum_of_terms(quotient, s) * divisor.at(s) + rest.at(s) == @at(s)
+    }
+
+    shift = Size.of(rest.highest_power() - divisor.highest_power())
+      else panic("the division leaves a remainder")
+    factor = fraction.divide_exactly(rest.highest_coefficient(), divisor.highest_coefficient())
+    add_term(edit quotient, factor, shift)
+    rest.add_multiple(divisor, factor.neg(), shift)
+  }
+
+  drop_highest_zeros(edit quotient)
+  Polynomial { coefficients: quotient }
+}
+
+// Returns the largest single term, such as 6s^2, that divides both. It's much quicker to find than
+// their `common_factor`.
+pub fn common_term(a: Polynomial, b: Polynomial) -> Polynomial {
+  require not a.is_zero(), not b.is_zero()
+
+  Polynomial.term(fraction.gcd(a.content(), b.content()), min(a.lowest_power(), b.lowest_power()))
+}
+
+// Returns the greatest common divisor, apart from a constant factor, by Euclid's algorithm.
+pub fn common_factor(a: Polynomial, b: Polynomial) -> Polynomial {
+  var kept = a.without_content(), next = b.without_content()
+  while not next.is_zero() {
+    remainder = kept.scaled_remainder(next).without_content()
+    kept = replace(edit next, remainder)
+  }
+
+  kept
+}
+
+// Returns a constant multiple of the remainder, so that no coefficient has to be a fraction.
+fn Polynomial.scaled_remainder(self, divisor: Polynomial) -> Polynomial {
+  scale = Polynomial.term(divisor.highest_coefficient(), 0)
+  var rest = copy self
+  while not rest.is_zero() and rest.highest_power() >= divisor.highest_power() {
+    var next = scale.times(rest)
+    shift = rest.highest_power() - divisor.highest_power()
+    next.add_multiple(divisor, rest.highest_coefficient().neg(), shift)
+    rest = next
+  }
+
+  rest
+}
+
+// Returns the greatest common divisor of the coefficients.
+fn Polynomial.content(self) -> Integer {
+  var common = Integer.from_int(0)
+  for coefficient in @coefficients { common = fraction.gcd(common, coefficient) }
+  common
+}
+
+fn Polynomial.without_content(self) -> Polynomial {
+  if @is_zero() { self } else { @divided_exactly(Polynomial.term(@content(), 0)) }
 }
 
 // Writes the highest power first, as in "2s^3 - s + 4".

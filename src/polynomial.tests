@@ -29,3 +29,19 @@ test "equal polynomials are the same value" (a: Coefficients, b: Coefficients) {
   expect drawn(a).plus(drawn(a).negated()) == Polynomial.zero()
   expect drawn(a).times(drawn(b)) == drawn(b).times(drawn(a))
 }
+
+expect common_term(polynomial([0, 0, 12, -18]), polynomial([0, 30])) == polynomial([0, 6])
+
+test "dividing undoes multiplying" (a: Coefficients, b: Coefficients) {
+  if drawn(b).is_zero() { return }
+  expect drawn(a).times(drawn(b)).divided_exactly(drawn(b)) == drawn(a)
+}
+
+test "a common factor is found whole" (shared_part: Coefficients, other: Coefficients) {
+  factor = drawn(shared_part).without_content()
+
+  // Two polynomials that differ by 1 have nothing in common.
+  found =
+    common_factor(factor.times(drawn(other)), factor.times(drawn(other).plus(polynomial([1]))))
+  expect found == factor or found == factor.negated()
+}
