@@ -1,0 +1,100 @@
+// Ratios of polynomials in s.
+import big { Integer }
+import ./polynomial { Polynomial }
+import ./quotient { Quotient }
+
+// Arithmetic doesn't cancel what the top and the bottom have in common, so compare formulas
+// `in_lowest_terms`.
+pub data Formula { top: Polynomial, bottom: Polynomial } where not bottom.is_zero()
+
+pub spec fn Formula.at(self, s: Int) -> Quotient {
+  Quotient { top: @top.at(s), bottom: @bottom.at(s) }
+}
+
+// Returns coefficient * s^power.
+pub fn Formula.term(coefficient: Integer, power: Size = 0) -> Formula {
+  Formula {
+    top: Polynomial.term(coefficient, power),
+    bottom: Polynomial.term(Integer.from_int(1), 0),
+  }
+}
+
+pub fn Formula.is_zero(self) -> Bool { @top.is_zero() }
+
+pub fn Formula.plus(self, other: Formula) -> Formula {
+  claim every s: Int { result.at(s) == @at(s).plus(other.at(s)) }
+
+  Formula {
+    top: other.bottom.times(@top).plus(other.top.times(@bottom)),
+    bottom: other.bottom.times(@bottom),
+  }
+}
+
+pub fn Formula.times(self, other: Formula) -> Formula {
+  claim every s: Int { result.at(s) == @at(s).times(other.at(s)) }
+
+  Formula { top: @top.times(other.top), bottom: @bottom.times(other.bottom) }
+}
+
+pub fn Formula.negated(self) -> Formula {
+  claim every s: Int { result.at(s) == @at(s).negated() }
+
+  Formula { top: @top.negated(), bottom: @bottom }
+}
+
+pub fn Formula.inverse(self) -> Formula {
+  require not @is_zero()
+  claim every s: Int { result.at(s) == @at(s).inverse() }
+
+  Formula { top: @bottom, bottom: @top }
+}
+
+pub fn Formula.power(self, exponent: Size) -> Formula {
+  if exponent == 0 { return Formula.term(Integer.from_int(1)) }
+  half = @power(exponent / 2)
+  if exponent % 2 == 0 { half.times(half) } else { half.times(half).times(self) }
+}
+
+pub fn Formula.in_lowest_terms(self) -> Formula {
+  claim every s: Int { result.at(s).gives(@at(s)) }
+
+  coprime = @canceled(polynomial.common_factor(@top, @bottom))
+  lowest = coprime.without_common_term()
+  prove every s: Int { lowest.at(s).gives(@at(s)) } by {
+    quotient.giving_is_transitive(lowest.at(s), coprime.at(s), @at(s))
+  }
+
+  lowest
+}
+
+// Cancels a common number and power of s, and makes the bottom's highest coefficient positive.
+pub fn Formula.without_common_term(self) -> Formula {
+  claim every s: Int { result.at(s).gives(@at(s)) }
+
+  common = if @is_zero() { @bottom } else { polynomial.common_term(@top, @bottom) }
+  keeps_sign = common.highest_coefficient().negative == @bottom.highest_coefficient().negative
+  @canceled(if keeps_sign { common } else { common.negated() })
+}
+
+fn Formula.canceled(self, factor: Polynomial) -> Formula {
+  claim every s: Int { result.at(s).gives(@at(s)) }
+
+  canceled = Formula { top: @top.divided_exactly(factor), bottom: @bottom.divided_exactly(factor) }
+  prove every s: Int { canceled.at(s).gives(@at(s)) } by {
+    quotient.canceling_keeps_value(canceled.at(s), @at(s), factor.at(s))
+  }
+
+  canceled
+}
+
+pub Formula is Shown {
+  fn text(self) -> Text {
+    bottom = "{@bottom}"
+    if bottom == "1" { "{@top}" } else { "{grouped("{@top}")} / {grouped(bottom)}" }
+  }
+}
+
+// Puts parentheses around anything but a number or s alone.
+fn grouped(text: Str) -> Text {
+  if text == "s" or text.bytes.all(byte => byte.is_digit()) { text } else { "({text})" }
+}
