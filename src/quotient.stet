@@ -32,3 +32,8 @@ pub proof fn giving_is_transitive(a: Quotient, b: Quotient, c: Quotient) {
   require a.gives(b), b.gives(c)
   claim a.gives(c)
 }
+
+pub proof fn adding_back(term: Quotient, difference: Quotient, whole: Quotient) {
+  require term.bottom != 0, difference.gives(whole.plus(term.negated()))
+  claim term.plus(difference).gives(whole)
+}

@@ -1,0 +1,131 @@
+// One step of the continued fraction: a division that peels one part off an impedance.
+import ./circuit { Kind, Part, Placement }
+import ./formula { Formula }
+import ./fraction { Fraction }
+import ./polynomial { Polynomial }
+import ./quotient { Quotient }
+
+// An end of the range of frequencies. The highest powers of s count at one, and the lowest at the
+// other.
+pub type End = high | low
+
+// A series part is divided out of the impedance, and a shunt out of its inverse, the admittance.
+// `remainder` is what's left of that.
+pub data Step { part: Part, remainder: Formula }
+
+pub type Obstacle =
+  | wrong_slope(power: Int)  // The impedance goes like s^power there, and no single part does.
+  | negative(part: Part)     // The quotient is minus this part.
+
+// The impedance of what's behind the part.
+pub spec fn Step.load(self, s: Int) -> Quotient {
+  match @part.placement {
+    :series => @remainder.at(s)
+    :shunt => @remainder.at(s).inverse()
+  }
+}
+
+// Returns the impedance that's still to be built, or none if the ladder is finished.
+pub fn Step.rest(self) -> Formula? {
+  claim (result is none) == @remainder.is_zero()
+  claim if result is some(rest) {
+    every s: Int { rest.at(s) == @load(s) }
+  }
+
+  if @remainder.is_zero() { none } else { dividend(@remainder, @part.placement) }
+}
+
+fn End.power(self, polynomial: Polynomial) -> Size {
+  match self {
+    :high => polynomial.highest_power()
+    :low => polynomial.lowest_power()
+  }
+}
+
+// Returns the power of s that a formula goes like at this end.
+pub fn End.slope(self, formula: Formula) -> Int {
+  require not formula.is_zero()
+
+  @power(formula.top) - @power(formula.bottom)
+}
+
+// Returns the part that an impedance with this slope looks like.
+pub table kind_with_slope(slope: Int) -> Kind? {
+  1    => :coil
+  -1   => :capacitor
+  else => none
+}
+
+// A part that blocks current at that end has to be in series, and one that shorts it is a shunt.
+table placement_of(kind: Kind, end: End) -> Placement {
+  :coil      | :high => :series
+  :capacitor | :low  => :series
+  _          | _     => :shunt
+}
+
+// Returns what a part in this place is divided out of: the impedance or the admittance.
+pub fn dividend(impedance: Formula, placement: Placement) -> Formula {
+  match placement {
+    :series => impedance
+    :shunt => impedance.inverse()
+  }
+}
+
+// Returns the part's term in the continued fraction: its impedance in series, or its admittance as
+// a shunt.
+pub fn term(part: Part) -> Formula {
+  claim every s: Int {
+    result.at(s)
+      == if part.placement == :series { part.impedance(s) } else { part.impedance(s).inverse() }
+  }
+
+  value_times_s = Formula {
+    top: Polynomial.term(part.value.top, 1),
+    bottom: Polynomial.term(part.value.bottom, 0),
+  }
+
+  impedance = match part.kind {
+    :coil => value_times_s
+    :capacitor => value_times_s.inverse()
+  }
+
+  dividend(impedance, part.placement)
+}
+
+// Returns the part that the impedance looks like at one end.
+fn leading_part(impedance: Formula, end: End) -> Part {
+  slope = end.slope(impedance)
+  kind = kind_with_slope(slope) else fail Obstacle.wrong_slope(slope)
+  top = impedance.top.coefficients[end.power(impedance.top)]
+  bottom = impedance.bottom.coefficients[end.power(impedance.bottom)]
+  size = Fraction.of(top.abs(), bottom.abs()) else panic("neither coefficient is zero")
+  value = if kind == :coil { size } else { size.inverse() }
+  part = Part { kind, placement: placement_of(kind, end), value }
+  if top.negative != bottom.negative { fail Obstacle.negative(part) }
+  part
+}
+
+pub fn peel(impedance: Formula, end: End) -> Step {
+  require not impedance.is_zero()
+
+  // Putting the part back in front of what's left gives the impedance again.
+  claim if succeeds {
+    every s: Int {
+      if s > 0 {
+        result.part.in_front_of(result.load(s), s).gives(impedance.at(s))
+      }
+    }
+  }
+
+  part = leading_part(impedance, end)
+  whole = dividend(impedance, part.placement)
+  peeled = term(part)
+  remainder = whole.plus(peeled.negated()).without_common_term()
+  prove every s: Int {
+    if s > 0 { peeled.at(s).plus(remainder.at(s)).gives(whole.at(s)) }
+  } by {
+    quotient.adding_back(peeled.at(s), remainder.at(s), whole.at(s))
+  }
+
+  Step { part, remainder }
+}
