@@ -30,3 +30,38 @@ pub spec fn Part.in_front_of(self, load: Quotient, s: Int) -> Quotient {
     :shunt => @impedance(s).inverse().plus(load.inverse()).inverse()
   }
 }
+
+// The impedance at the terminals, with the first part next to them and a load behind the last.
+pub spec fn folded_onto(parts: [Part], load: Quotient, s: Int) -> Quotient {
+  last = parts.last() else return load
+  folded_onto(parts[..parts.size - 1], last.in_front_of(load, s), s)
+}
+
+// The rails are joined behind a last part in series, and left open behind a shunt.
+pub spec fn far_end(last: Part) -> Quotient {
+  match last.placement {
+    :series => Quotient { top: 0, bottom: 1 }
+    :shunt => Quotient { top: 1, bottom: 0 }
+  }
+}
+
+// The impedance of a whole ladder.
+pub spec fn folded(parts: [Part], s: Int) -> Quotient {
+  last = parts.last() else return Quotient { top: 0, bottom: 1 }
+  folded_onto(parts, far_end(last), s)
+}
+
+// Swapping the load for an equal one changes nothing at the terminals.
+pub proof fn equal_loads(parts: [Part], a: Quotient, b: Quotient, s: Int) {
+  require s > 0, a.gives(b)
+  claim folded_onto(parts, a, s).gives(folded_onto(parts, b, s))
+
+  if parts.last() is some(last) {
+    match last.placement {
+      :series => quotient.adding_to_both(last.impedance(s), a, b)
+      :shunt => quotient.adding_to_both(last.impedance(s).inverse(), a.inverse(), b.inverse())
+    }
+
+    equal_loads(parts[..parts.size - 1], last.in_front_of(a, s), last.in_front_of(b, s), s)
+  }
+}

@@ -37,3 +37,8 @@ pub proof fn adding_back(term: Quotient, difference: Quotient, whole: Quotient) 
   require term.bottom != 0, difference.gives(whole.plus(term.negated()))
   claim term.plus(difference).gives(whole)
 }
+
+pub proof fn adding_to_both(term: Quotient, a: Quotient, b: Quotient) {
+  require term.bottom != 0, a.gives(b)
+  claim term.plus(a).gives(term.plus(b))
+}

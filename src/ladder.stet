@@ -1,0 +1,87 @@
+// Ladders that fold back to their formula. Only this module can make one.
+//
+// The claims compare a ladder with its formula at every whole s from 1 up. Two ratios of
+// polynomials that agree at that many points are the same ratio.
+import ./circuit { Part, folded, folded_onto }
+import ./division { End, Step }
+import ./formula { Formula }
+import ./quotient { Quotient }
+
+// The parts are in order from the terminals.
+pub type Ladder { pub readonly formula: Frozen<Formula>, pub readonly parts: List<Part> }
+  claim @parts.size > 0
+
+  // Folding the ladder back up gives exactly the formula.
+  claim every s: Int {
+    if s > 0 { folded(@parts, s).gives(@formula.at(s)) }
+  }
+
+  // No part is negative or zero.
+  claim every part in @parts { part.value.top.value() > 0 and part.value.bottom.value() > 0 }
+
+// The parts that have been peeled so far, and the impedance that has to go behind them.
+pub type Unfinished {
+  pub readonly formula: Frozen<Formula>,
+  pub readonly parts: List<Part>,
+  pub readonly rest: Formula,
+}
+  claim not @rest.is_zero()
+  claim every s: Int {
+    if s > 0 { folded_onto(@parts, @rest.at(s), s).gives(@formula.at(s)) }
+  }
+
+pub type Progress = unfinished(Unfinished) | finished(Ladder)
+
+pub fn Progress.formula(self) -> read Formula {
+  match self {
+    :unfinished(ladder) => ladder.formula.value
+    :finished(ladder) => ladder.formula.value
+  }
+}
+
+pub fn Unfinished.new(formula: Formula) -> Unfinished {
+  require not formula.is_zero()
+  claim result.formula.value == formula
+
+  Unfinished { formula: Frozen.of(formula), parts: [], rest: formula }
+}
+
+// Returns this ladder with one more part.
+pub fn Unfinished.peeled(self, end: End) -> Progress {
+  claim if succeeds { result.formula() == @formula.value }
+
+  step = division.peel(@rest, end)
+  parts = @parts + [step.part]
+  if step.rest() is some(rest) {
+    prove every s: Int {
+      if s > 0 { folded_onto(parts, rest.at(s), s).gives(@formula.at(s)) }
+    } by {
+      still_folds_back(self, step, rest.at(s), s)
+    }
+
+    return :unfinished(Unfinished { formula: @formula, parts, rest })
+  }
+
+  prove every s: Int {
+    if s > 0 { folded(parts, s).gives(@formula.at(s)) }
+  } by {
+    still_folds_back(self, step, circuit.far_end(step.part), s)
+  }
+
+  :finished(Ladder { formula: @formula, parts })
+}
+
+proof fn still_folds_back(ladder: Unfinished, step: Step, load: Quotient, s: Int) {
+  require s > 0, load.gives(step.load(s))
+  require step.part.in_front_of(step.load(s), s).gives(ladder.rest.at(s))
+  require folded_onto(ladder.parts, ladder.rest.at(s), s).gives(ladder.formula.at(s))
+  claim folded_onto(ladder.parts + [step.part], load, s).gives(ladder.formula.at(s))
+
+  parts = ladder.parts + [step.part]
+  circuit.equal_loads(parts, load, step.load(s), s)
+  circuit.equal_loads(ladder.parts, step.part.in_front_of(step.load(s), s), ladder.rest.at(s), s)
+  behind = folded_onto(parts, step.load(s), s)
+  before = folded_onto(ladder.parts, ladder.rest.at(s), s)
+  quotient.giving_is_transitive(behind, before, ladder.formula.at(s))
+  quotient.giving_is_transitive(folded_onto(parts, load, s), behind, ladder.formula.at(s))
+}
