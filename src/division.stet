@@ -63,6 +63,13 @@ table placement_of(kind: Kind, end: End) -> Placement {
   _          | _     => :shunt
 }
 
+// Returns the end that a part was peeled from.
+pub fn end_of(part: Part) -> End {
+  claim placement_of(part.kind, result) == part.placement
+
+  if placement_of(part.kind, :high) == part.placement { :high } else { :low }
+}
+
 // Returns what a part in this place is divided out of: the impedance or the admittance.
 pub fn dividend(impedance: Formula, placement: Placement) -> Formula {
   match placement {

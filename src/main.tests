@@ -20,3 +20,11 @@ test "a mistake in the formula is pointed at" with scenarios {
     expect run_command("--help").stdout.contains("usage")
   })
 }
+
+test "a formula that can't be built is explained, with exit code 1" with scenarios {
+  with_tool(() => {
+    refused = run_command("-2s")
+    expect refused.exit_code == 1 and refused.stderr == ""
+    expect refused.stdout.contains("quotient   -2s, so series coil L1 = -2 H")
+  })
+}

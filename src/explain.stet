@@ -1,0 +1,111 @@
+// Puts the division steps, and the reason for a refusal, into words.
+import ./circuit { Part, Placement }
+import ./division { End, Obstacle, Step }
+import ./formula { Formula }
+import ./reactance { Powers, Refusal }
+
+// The tests, in the order that they're made.
+table Test      | rule: Str {
+  no_resistance | "One of the top and bottom has only even powers of s, the other only odd."
+  high_end      | "At high frequencies, Z goes like s (a coil) or 1/s (a capacitor)."
+  low_end       | "At low frequencies, Z goes like s (a coil) or 1/s (a capacitor)."
+  division      | "Every division gives one positive part."
+}
+
+// Lists the tests that passed, and then shows the one that failed.
+pub fn refusal(impedance: Formula, reason: Refusal) -> Text {
+  (failed, details) = match reason {
+    :is_zero => return "An impedance of zero is a plain wire, with no coils or capacitors."
+    :has_resistance(top, bottom) => (Test.no_resistance, resistance(top, bottom))
+    :wrong_slope(end, power) =>
+      (if end == :high { Test.high_end } else { Test.low_end }, wrong_slope(end, power))
+    :division_failed(done, rest, obstacle) =>
+      (Test.division, (steps(impedance, done) + failed_step(done.size, rest, obstacle)).join("\n"))
+  }
+
+  var lines: List<Text> = ["This can't be built from coils and capacitors alone.", ""]
+  for passed in Test.all[..Int(failed)] { lines.push("  passed  {passed.rule}") }
+  lines += ["  FAILED  {failed.rule}", "", details]
+  lines.join("\n")
+}
+
+table powers_text(powers: Powers) -> Str {
+  :even  => "only even powers"
+  :odd   => "only odd powers"
+  :mixed => "both even and odd powers"
+}
+
+fn resistance(top: Powers, bottom: Powers) -> Text {
+  """
+    The top has {powers_text(top)}, and the bottom has {powers_text(bottom)}.
+    So Z has a real part, a resistance, which coils and capacitors never have.
+    """
+}
+
+fn wrong_slope(end: End, power: Int) -> Text {
+  """
+    At {end.name} frequencies, Z goes like {power_of_s(power)}.
+    The {end.name}est powers of the top and bottom have to differ by exactly 1.
+    """
+}
+
+fn power_of_s(power: Int) -> Text {
+  if power < 0 { "1/s^{-power}" } else { "s^{power}" }
+}
+
+// Returns the lines that show each division, starting from this impedance.
+pub fn steps(impedance: Formula, done: [Step]) -> List<Text> {
+  var lines = List<Text>(), rest = impedance
+  for index, step in done {
+    lines += [
+      step_heading(index, rest, step.part),
+      "    quotient   {quotient(index, step.part, sign: "")}",
+      "    remainder  {step.remainder}",
+    ]
+    rest = step.rest() else break
+  }
+
+  lines
+}
+
+fn failed_step(index: Int, rest: Formula, obstacle: Obstacle) -> List<Text> {
+  match obstacle {
+    :negative(part) => [
+      step_heading(index, rest, part),
+      "    quotient   {quotient(index, part, sign: "-")}",
+      "    FAILED: no {part.kind.name} has a negative value.",
+    ]
+    :wrong_slope(power) => [
+      "  Step {index + 1}, high end: what's left is Z = {rest}",
+      "    FAILED: it goes like {power_of_s(power)}, so the quotient isn't a coil or a capacitor.",
+    ]
+  }
+}
+
+fn step_heading(index: Int, impedance: Formula, part: Part) -> Text {
+  dividend = division.dividend(impedance, part.placement).without_common_term()
+  name = match part.placement {
+    :series => "the impedance Z"
+    :shunt => "the admittance 1/Z"
+  }
+
+  "  Step {index + 1}, {division.end_of(part).name} end: divide {name} = {dividend}"
+}
+
+fn quotient(index: Int, part: Part, sign: Str) -> Text {
+  value = "{part.name(index)} = {sign}{part.value} {part.kind.unit}"
+  "{sign}{term(part)}, so {part.placement.name} {part.kind.name} {value}"
+}
+
+// Writes a part's term compactly, as in "3s/2" or "3/(2s)".
+fn term(part: Part) -> Text {
+  ratio = division.term(part)
+  bottom = "{ratio.bottom}"
+  if bottom == "1" {
+    "{ratio.top}"
+  } else if bottom != "s" and bottom.ends_with("s") {
+    "{ratio.top}/({bottom})"
+  } else {
+    "{ratio.top}/{bottom}"
+  }
+}
