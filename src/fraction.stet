@@ -55,6 +55,20 @@ pub fn Fraction.times(self, other: Fraction) -> Fraction {
   in_lowest_terms(@top.mul(other.top), @bottom.mul(other.bottom))
 }
 
+pub fn Fraction.over(self, other: Fraction) -> Fraction { @times(other.inverse()) }
+
+pub fn Fraction.is_below(self, other: Fraction) -> Bool {
+  claim result == (@top.value() * other.bottom.value() < other.top.value() * @bottom.value())
+
+  @top.mul(other.bottom).compare(other.top.mul(@bottom)) < 0
+}
+
+pub fn power_of_ten(exponent: Int) -> Fraction {
+  power = Integer.from_int(10).pow(exponent.abs())
+  whole = Fraction { top: power, bottom: Integer.from_int(1) }
+  if exponent < 0 { whole.inverse() } else { whole }
+}
+
 pub fn Fraction.is_whole(self) -> Bool { @bottom == Integer.from_int(1) }
 
 pub Fraction is Shown {

@@ -11,6 +11,7 @@ import big { Integer }
 import scan { Scanner }
 import system
 import ./formula { Formula }
+import ./fraction { Fraction }
 
 // `offset` is where the mistake is, in bytes.
 pub data SyntaxError { message: Text, offset: Size }
@@ -27,6 +28,13 @@ pub fn parse(text: Str) -> Formula {
 
   if input.skip_to_token() is not none { fail error(input, "expected +, -, * or /") }
   sum.in_lowest_terms()
+}
+
+// Reads a text that's just one number, and returns none unless that's above zero.
+pub fn parse_positive(text: Str) -> Fraction? {
+  var input = scan.new(text)
+  (top, bottom) = parse_number(edit input) catch SyntaxError { .. } { return none }
+  if input.is_at_end() { Fraction.of(top, bottom) } else { none }
 }
 
 fn parse_sum(edit input: Scanner) -> Formula {

@@ -1,0 +1,64 @@
+// Reads and writes amounts with metric prefixes, such as 7.1M and 530.5 nF.
+import ./fraction { Fraction, power_of_ten }
+import ./parser
+
+table Prefix | symbol: Str | exponent: Int {
+  femto      | "f"         | -15
+  pico       | "p"         | -12
+  nano       | "n"         | -9
+  micro      | "u"         | -6
+  milli      | "m"         | -3
+  unit       | ""          | 0
+  kilo       | "k"         | 3
+  mega       | "M"         | 6
+  giga       | "G"         | 9
+}
+
+// Reads a number above zero, which may end with a prefix.
+pub fn parse(text: Str) -> Fraction? {
+  for prefix in Prefix.all {
+    if text.strip_suffix(prefix.symbol) is some(rest)
+        and parser.parse_positive(rest) is some(number) {
+      return number.times(power_of_ten(prefix.exponent))
+    }
+  }
+
+  none
+}
+
+type DigitCount = Int where it >= 3
+
+// The first of `digits` stands for 10^exponent.
+data Rounded { digits: Text, exponent: Int }
+
+fn rounded(value: Fraction, digit_count: DigitCount) -> Rounded {
+  guess = "{value.top}".size - "{value.bottom}".size
+  exponent = if value.is_below(power_of_ten(guess)) { guess - 1 } else { guess }
+  shifted = value.times(power_of_ten(digit_count - 1 - exponent))
+  digits = "{shifted.top.div_rounded(shifted.bottom, :half_up) else panic("a bottom isn't zero")}"
+
+  // Rounding 9.9999 up carries into one more digit.
+  Rounded { digits, exponent: exponent + digits.size - digit_count }
+}
+
+fn Rounded.with_point_after(self, whole_digits: Int) -> Text {
+  if whole_digits == @digits.size { return @digits }
+  "{@digits[..whole_digits]}.{@digits[whole_digits..]}".without_trailing_zeros()
+}
+
+fn Rounded.scientific(self) -> Text { "{@with_point_after(1)}e{@exponent}" }
+
+// Writes an amount such as "530.5 nF", or "1.5e-20 F" if no prefix suits it.
+pub fn amount(value: Fraction, unit: Str, digit_count: DigitCount = 4) -> Text {
+  number = rounded(value, digit_count)
+  prefix = Prefix.all.first_where(each => each.exponent <= number.exponent < each.exponent + 3)
+    else return "{number.scientific()} {unit}"
+  "{number.with_point_after(number.exponent - prefix.exponent + 1)} {prefix.symbol}{unit}"
+}
+
+// Writes how many times one value is another, such as "2.4x".
+pub fn factor(value: Fraction) -> Text {
+  number = rounded(value, 4)
+  is_plain = 0 <= number.exponent < 4
+  "{if is_plain { number.with_point_after(number.exponent + 1) } else { number.scientific() }}x"
+}
