@@ -1,10 +1,8 @@
 import math
-import ./circuit { Kind }
 import ./units
 
 fn scaled(scale: Scale, kind: Kind, value: Int) -> Text {
-  part = Part { kind, placement: :series, value: Fraction(value) }
-  units.amount(scale.value_of(part), kind.unit)
+  units.amount(scale.value_of(kind, Fraction(value)), kind.unit)
 }
 
 test "a handbook's values for 50 ohms and 1 MHz" {
@@ -32,7 +30,7 @@ test "a part's reactance at the new frequency is its old one times the ohms" (
   hertz: Whole,
 ) {
   scale = Scale { ohms: Fraction(ohms), hertz: Fraction(hertz) }
-  real = to_float(scale.value_of(Part { kind, placement: :shunt, value: Fraction(value) }))
+  real = to_float(scale.value_of(kind, Fraction(value)))
   omega = math.tau * F64(hertz)
   (before, after) = if kind == :coil {
     (F64(value), omega * real)

@@ -1,0 +1,41 @@
+import ./units
+
+fn part(kind: Kind, value: Str) -> Part {
+  Part { kind, placement: :series, value: units.parse(value) else panic("a test's value") }
+}
+
+fn rated(coils: [Str], capacitors: [Str]) -> Rating {
+  parts = coils.map(each => part(:coil, each)) + capacitors.map(each => part(:capacitor, each))
+  rate(parts, Scale {})
+}
+
+test "the ends of each range are practical" {
+  expect rated(["100n", "100m"], ["10p", "10u"]).is_in_range()
+  expect rated(["50n"], []).excess == Fraction(2)
+  expect rated(["300m"], []).excess == Fraction(3)
+  expect rated([], ["2p"]).excess == Fraction(5)
+  expect rated([], ["70u"]).excess == Fraction(7)
+}
+
+test "the worst part counts first, and then the spread" {
+  expect rated(["1m", "50n", "300m"], ["2p", "1n"]).excess == Fraction(5)
+  expect rated(["2m", "1m", "4m"], ["3n", "1n"]).spread == Fraction(12)
+  expect rated(["1u", "10m"], ["1n"]).is_better_than(rated(["200m", "200m"], ["1n"]))
+  expect rated(["1m", "2m"], ["1n"]).is_better_than(rated(["1m", "3m"], ["1n"]))
+  expect not rated(["1m"], []).is_better_than(rated(["2m"], []))
+}
+
+test "it's the scaled values that are rated" {
+  parts = [part(:coil, "1"), part(:capacitor, "2")]
+  expect not rate(parts, Scale {}).is_in_range()
+  expect rate(parts, Scale { ohms: Fraction(50), hertz: Fraction(1_000_000) }).is_in_range()
+}
+
+type Exponent = Int where -14 <= it <= 2
+
+test "adding a part never improves a rating" (drawn: List<(Kind, Exponent)>) {
+  parts = drawn.first_items(8).map(((kind, exponent)) => part(kind, "3e{exponent}"))
+  for count in 0..parts.size {
+    expect not rate(parts[..count + 1], Scale {}).is_better_than(rate(parts[..count], Scale {}))
+  }
+}
