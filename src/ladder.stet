@@ -39,6 +39,13 @@ pub fn Progress.formula(self) -> read Formula {
   }
 }
 
+pub fn Progress.parts(self) -> [Part] {
+  match self {
+    :unfinished(ladder) => ladder.parts
+    :finished(ladder) => ladder.parts
+  }
+}
+
 pub fn Unfinished.new(formula: Formula) -> Unfinished {
   require not formula.is_zero()
   claim result.formula.value == formula

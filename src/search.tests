@@ -1,0 +1,120 @@
+import ./circuit { Kind, Placement }
+import ./fraction { Fraction }
+import ./helpers { in_short }
+import ./parser
+
+fn listed(formula: Str, ends: Ends = :both) -> List<Text> {
+  best_ladders(Reactance(parser.parse(formula)), ends, Scale {}, none)
+    .map(each => in_short(each.parts))
+}
+
+test "one or two parts make only one circuit" {
+  expect listed("2s") == ["series L 2"]
+  expect listed("1/(2s)") == ["shunt C 2"]
+  expect listed("s + 1/s") == ["series L 1, shunt C 1"]
+  expect listed("s + 1/s", :low) == ["series C 1, shunt L 1"]
+}
+
+test "a textbook's formula has its two Cauer ladders, and one that uses both ends" {
+  formula = "(s^2 + 1)(s^2 + 9) / s(s^2 + 4)"
+  high = "series L 1, shunt C 1/6, series L 12/5, shunt C 5/18"
+  low = "series C 4/9, shunt L 31/16, series C 60/961, shunt L 31/15"
+  expect listed(formula) == [high, "series L 1, series C 4/9, shunt L 15/16, series C 4/15", low]
+  expect listed(formula, :high) == [high]
+  expect listed(formula, :low) == [low]
+}
+
+type Value = Int where 1 <= it <= 12
+data Drawn { kind: Kind, placement: Placement, top: Value, bottom: Value }
+
+// The model: writes a circuit's impedance from the far end back, by the laws of circuits.
+fn impedance_of(parts: [Part]) -> Text {
+  var load: Text? = none
+  for part in reverse parts {
+    own = if part.kind == :coil { "(({part.value})s)" } else { "(1/(({part.value})s))" }
+    load = match (load, part.placement) {
+      (none, _) => own
+      (some(rest), :series) => "({own} + {rest})"
+      (some(rest), :shunt) => "(1/(1/{own} + 1/{rest}))"
+    }
+  }
+
+  load else panic("a circuit has a part")
+}
+
+// Any circuit of coils and capacitors, and not only one that the search would give.
+fn reactance_of(first: Drawn, others: [Drawn]) -> Reactance {
+  parts = ([first] + others.first_items(8)).map(each => Part {
+    kind: each.kind,
+    placement: each.placement,
+    value: Fraction(each.top, each.bottom),
+  })
+
+  Reactance(parser.parse(impedance_of(parts)))
+}
+
+// The same for two ladders just when they're one circuit: the last part's placement doesn't matter,
+// and nor does the order of neighbors with one placement.
+fn wiring(parts: [Part]) -> Text {
+  var placed = copy parts
+  placed[placed.size - 1].placement = if parts.size > 1 {
+    parts[parts.size - 2].placement
+  } else {
+    :series
+  }
+
+  var text = ""
+  for run in placed.chunks_by(part => part.placement) {
+    text.add("{in_short(run.sorted_by(part => part.kind.name))}; ")
+  }
+
+  text
+}
+
+// Tries both ends at every step, and keeps the repeats.
+fn every_ladder(ladder: Unfinished) -> List<Ladder> {
+  var all = List<Ladder>()
+  for end in End.all {
+    match ladder.peeled(end) {
+      :unfinished(longer) => all += every_ladder(longer)
+      :finished(finished) => all.push(finished)
+    }
+  }
+
+  all
+}
+
+fn check_search(reactance: Reactance, scale: Scale) {
+  found = best_ladders(reactance, :both, scale, none)
+  wirings = Set.of(found.map(each => wiring(each.parts)))
+  expect wirings.size == found.size
+  expect wirings
+    == Set.of(every_ladder(Unfinished(reactance.formula)).map(each => wiring(each.parts)))
+  expect count_ladders(reactance, :both) == Integer.from_int(found.size)
+  ratings = found.map(each => rating.rate(each.parts, scale))
+  for rank, ladder in found {
+    expect ladder.parts.size == reactance.part_count()
+    expect parser.parse(impedance_of(ladder.parts)) == reactance.formula
+    expect rank == 0 or not ratings[rank].is_better_than(ratings[rank - 1])
+  }
+
+  expect best_ladders(reactance, :both, scale, 2) == found.first_items(2)
+}
+
+test "any real circuit is accepted, and its ladders are each found once, best first" (
+  first: Drawn,
+  others: List<Drawn>,
+  is_scaled: Bool,
+) {
+  scale = if is_scaled { Scale { ohms: Fraction(50), hertz: Fraction(4000) } } else { Scale {} }
+  check_search(reactance_of(first, others), scale)
+}
+
+test "so are those of longer formulas" {
+  var formula = "{each("s", "1/s", "s + 1/s", "0")}"
+  for pole in 1..=4 { formula.add(" + s/(s^2 + {pole})") }
+  check_search(Reactance(parser.parse(formula)), Scale {
+    ohms: Fraction(600),
+    hertz: Fraction(1000),
+  })
+}
