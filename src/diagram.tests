@@ -1,0 +1,52 @@
+import ./fraction { Fraction }
+
+fn part(kind: Kind, placement: Placement, value: Int) -> Part {
+  Part { kind, placement, value: Fraction(value) }
+}
+
+test "a ladder that ends with a shunt is left open, and shows its scaled values" {
+  parts = [part(:coil, :series, 2), part(:capacitor, :shunt, 1)]
+  scale = Scale { ohms: Fraction(50), hertz: Fraction(1_000_000) }
+  expect draw(parts, scale) == [
+    "     L1        C2",
+    "  15.92 uH  3.183 nF",
+    "o---UUUU-------+",
+    "               |",
+    "              ===",
+    "               |",
+    "o--------------+",
+  ]
+}
+
+test "a ladder that ends in series has its rails joined" {
+  expect draw([part(:coil, :shunt, 2), part(:capacitor, :series, 1)], Scale {}) == [
+    "     L1        C2",
+    "    2 H       1 F",
+    "o----+---------||----+",
+    "     )               |",
+    "     )               |",
+    "     )               |",
+    "o----+---------------+",
+  ]
+}
+
+test "a long ladder goes on below" {
+  lines = draw(List.filled(8, part(:coil, :shunt, 2)), Scale {})
+  expect lines.size == 15
+  expect lines[2].ends_with("-+----->") and lines[6].ends_with("-+----->")
+  expect lines[8..11] == ["     L8", "    2 H", ">----+"]
+}
+
+test "every part is drawn in order, within the page" (drawn: List<(Kind, Placement, u32)>) {
+  parts = drawn.map(((kind, placement, value)) => part(kind, placement, Int(value) + 1))
+  lines = draw(parts, Scale {})
+  expect lines.all(line => line.size <= 80)
+  var names = List<Text>(), rail = ""
+  for at in 0..lines.size by 8 {
+    for name in lines[at].words() { names.push(name) }
+    rail.add(lines[at + 2])
+  }
+
+  expect names == List.filled_by(parts.size, index => parts[index].name(index))
+  expect rail.count("UUUU") + rail.count("||") == parts.count(each => each.placement == :series)
+}
