@@ -1,4 +1,4 @@
-// Puts the division steps, and the reason for a refusal, into words.
+// Puts continued fractions, their division steps and the reason for a refusal, into words.
 import ./circuit { Part, Placement }
 import ./division { End, Obstacle, Step }
 import ./formula { Formula }
@@ -95,6 +95,23 @@ fn step_heading(index: Int, impedance: Formula, part: Part) -> Text {
 fn quotient(index: Int, part: Part, sign: Str) -> Text {
   value = "{part.name(index)} = {sign}{part.value} {part.kind.unit}"
   "{sign}{term(part)}, so {part.placement.name} {part.kind.name} {value}"
+}
+
+// Writes a ladder as its continued fraction, in a form that can be entered again.
+pub fn continued_fraction(parts: [Part]) -> Text {
+  var text = "", depth = 0, previous = Placement.series
+  for index, part in parts {
+    if index > 0 { text.add(" + ") }
+    if part.placement != previous {
+      text.add("1/(")
+      depth += 1
+    }
+
+    text.add(term(part))
+    previous = part.placement
+  }
+
+  text + ")".repeat(depth)
 }
 
 // Writes a part's term compactly, as in "3s/2" or "3/(2s)".

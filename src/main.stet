@@ -5,12 +5,22 @@ import printf
 import ./explain
 import ./parser { SyntaxError }
 import ./reactance { Reactance }
+import ./report
+import ./scale { Scale }
+import ./search { Ends }
 
 // Turns an impedance formula in s, such as "(s^4 + 10s^2 + 9) / (s^3 + 4s)", into ladders of coils
 // and capacitors, or explains why there are none.
-data Options { formula: cli.AnyText }
+data Options {
+  formula: cli.AnyText,
+  ends: Ends = :both,  // which frequency ends to peel parts from
+  top: Count = 10,     // how many ladders to show
+  all: Bool,           // show every ladder, whatever --top says
+}
 
-Options is cli.Cli { formula as "FORMULA" }
+Options is cli.Cli { formula as "FORMULA", ends as "--ends" }
+
+type Count = Int where it >= 1
 
 const cannot_be_built: u8 = 1
 const bad_input: u8 = 2
@@ -21,16 +31,25 @@ fn report_syntax_error(written: Str, error: SyntaxError) -> u8 {
   bad_input
 }
 
+fn print_ladders(reactance: Reactance, options: Options, scale: Scale) {
+  limit: Int? = if options.all { none } else { options.top }
+  ladders = search.best_ladders(reactance, options.ends, scale, limit)
+  Console.print(report.summary(ladders, search.count_ladders(reactance, options.ends)))
+  for index, ladder in ladders {
+    Console.print("\n\n{report.describe(index + 1, ladder, scale)}")
+  }
+}
+
 fn main() -> u8 {
   options = cli.read<Options>("ladder") catch e { return cli.report(e) }
   written = options.formula.text()
   impedance = parser.parse(written) catch e { return report_syntax_error(written, e) }
   Console.print("Z(s) = {impedance}\n")
-  _ = Reactance(impedance) catch refusal {
+  reactance = Reactance(impedance) catch refusal {
     Console.print(explain.refusal(impedance, refusal))
     return cannot_be_built
   }
 
-  Console.print("It can be built from coils and capacitors.")
+  print_ladders(reactance, options, Scale {})
   0
 }

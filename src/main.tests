@@ -28,3 +28,60 @@ test "a formula that can't be built is explained, with exit code 1" with scenari
     expect refused.stdout.contains("quotient   -2s, so series coil L1 = -2 H")
   })
 }
+
+test "a ladder is shown as a continued fraction, a diagram and a list of parts" with scenarios {
+  expected = """
+    Z(s) = (s^2 + 2000000000) / (2000s)
+
+    1 ladder of 2 parts.
+
+
+    Ladder 1: from the high end (Cauer I)
+    Z(s) = s/2000 + 1/(s/1000000)
+
+         L1        C2
+       500 uH     1 uF
+    o---UUUU-------+
+                   |
+                  ===
+                   |
+    o--------------+
+
+    Part  Placed  End   Value   Size       Exact, unscaled
+    L1    series  high  500 uH  practical  1/2000 H
+    C2    shunt   high  1 uF    practical  1/1000000 F
+    Every part is practical, and the spread of values is 1x.
+
+    """
+  with_tool(() => {
+    expect run_command("'0.5e-3 s + 1e6/s'") == CommandResult { stdout: expected }
+  })
+}
+
+const eight_parts = "'s + 1/s + s/(s^2 + 1/2) + s/(s^2 + 2) + 3/4 s/(s^2 + 3)'"
+
+test "the options choose which ladders are shown" with scenarios {
+  with_tool(() => {
+    best = run_command(eight_parts).stdout
+    expect best.count("\nLadder ") == 10 and best.contains("The most practical 10 of 27 ladders")
+    all = run_command("{eight_parts} --all").stdout
+    expect all.count("\nLadder ") == 27 and all.contains("27 ladders of 8 parts, the most")
+    expect all.count("(Cauer I)") == 1 and all.count("(Cauer II)") == 1
+    expect run_command("{eight_parts} --top 2").stdout.count("\nLadder ") == 2
+    low = run_command("{eight_parts} --ends low").stdout
+    expect low.contains("1 ladder of 8 parts.") and low.contains("Ladder 1: from the low end")
+    expect run_command("{eight_parts} --top 0").exit_code == 2
+  })
+}
+
+test "each printed continued fraction, entered again, is the original formula" with scenarios {
+  with_tool(() => {
+    formula = each(eight_parts, "'(2/3 s^2 + 1) / (s^3 + 7/2 s)'")
+    output = run_command("{formula} --all").stdout
+    printed = output.lines().filter(line => line.starts_with("Z(s) = "))
+    expect printed.size == 1 + output.count("\nLadder ") and printed.size > 2
+    for line in printed {
+      expect parser.parse(line) == parser.parse(formula.trim_chars("'"))
+    }
+  })
+}

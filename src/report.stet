@@ -1,0 +1,73 @@
+// Lays out what's printed for a formula that can be built.
+import big { Integer }
+import unicode
+import ./circuit { Part }
+import ./diagram
+import ./division
+import ./explain
+import ./ladder { Ladder }
+import ./rating
+import ./scale { Scale }
+import ./units
+
+// Says how many ladders there are, and how many of them follow.
+pub fn summary(ladders: [Ladder], total: Integer) -> Text {
+  require not ladders.is_empty()
+
+  parts = ladders[0].parts.size.with_noun("part", "parts")
+  if total.to_int() == 1 { return "1 ladder of {parts}." }
+  if total.to_int() == ladders.size {
+    return "{total} ladders of {parts}, the most practical first."
+  }
+
+  "The most practical {ladders.size} of {total} ladders of {parts}. For the rest, add --all."
+}
+
+pub fn describe(rank: Int, ladder: Ladder, scale: Scale) -> Text {
+  sections: List<List<Text>> = [
+    ["Ladder {rank}: {form(ladder.parts)}", "Z(s) = {explain.continued_fraction(ladder.parts)}"],
+    diagram.draw(ladder.parts, scale),
+    parts_list(ladder.parts, scale) + [verdict(ladder.parts, scale)],
+  ]
+  sections.map(lines => lines.join("\n")).join("\n\n")
+}
+
+fn form(parts: [Part]) -> Str {
+  if parts.all(part => division.end_of(part) == :high) { return "from the high end (Cauer I)" }
+  if parts.all(part => division.end_of(part) == :low) { return "from the low end (Cauer II)" }
+  "from both ends"
+}
+
+fn parts_list(parts: [Part], scale: Scale) -> List<Text> {
+  var rows: List<List<Text>> = [["Part", "Placed", "End", "Value", "Size", "Exact, unscaled"]]
+  for index, part in parts {
+    value = scale.value_of(part.kind, part.value)
+    size = match rating.misfit(part.kind, value) {
+      none => "practical"
+      some(:too_small(times)) => "{units.factor(times)} too small"
+      some(:too_large(times)) => "{units.factor(times)} too large"
+    }
+
+    rows.push([
+      part.name(index),
+      part.placement.name,
+      division.end_of(part).name,
+      units.amount(value, part.kind.unit),
+      size,
+      "{part.value} {part.kind.unit}",
+    ])
+  }
+
+  unicode.format_table(rows, []).lines().map(line => Text(line))
+}
+
+fn verdict(parts: [Part], scale: Scale) -> Text {
+  rated = rating.rate(parts, scale)
+  worst = if rated.is_in_range() {
+    "Every part is practical"
+  } else {
+    "The worst part is {units.factor(rated.excess)} out of range"
+  }
+
+  "{worst}, and the spread of values is {units.factor(rated.spread)}."
+}
