@@ -3,22 +3,28 @@ import cli
 import io
 import printf
 import ./explain
+import ./fraction { Fraction }
 import ./parser { SyntaxError }
 import ./reactance { Reactance }
 import ./report
 import ./scale { Scale }
 import ./search { Ends }
+import ./units
 
 // Turns an impedance formula in s, such as "(s^4 + 10s^2 + 9) / (s^3 + 4s)", into ladders of coils
 // and capacitors, or explains why there are none.
 data Options {
   formula: cli.AnyText,
+  ohms: Text?,         // scale from 1 ohm to this, such as 50 or 1.2k
+  hertz: Text?,        // scale from 1 rad/s to this, such as 7.1M
   ends: Ends = :both,  // which frequency ends to peel parts from
   top: Count = 10,     // how many ladders to show
   all: Bool,           // show every ladder, whatever --top says
 }
 
-Options is cli.Cli { formula as "FORMULA", ends as "--ends" }
+Options is cli.Cli {
+  formula as "FORMULA", ohms as "--ohms R", hertz as "--hertz F", ends as "--ends"
+}
 
 type Count = Int where it >= 1
 
@@ -31,10 +37,23 @@ fn report_syntax_error(written: Str, error: SyntaxError) -> u8 {
   bad_input
 }
 
+fn read_amount(written: Text?, problem: LogLine) -> Fraction? {
+  amount = units.parse(try written) else fail cli.invalid("ladder", problem)
+  amount
+}
+
+fn Options.scale(self) -> Scale {
+  Scale {
+    ohms: read_amount(@ohms, "--ohms has to be a number above zero, such as 50 or 1.2k"),
+    hertz: read_amount(@hertz, "--hertz has to be a number above zero, such as 440 or 7.1M"),
+  }
+}
+
 fn print_ladders(reactance: Reactance, options: Options, scale: Scale) {
   limit: Int? = if options.all { none } else { options.top }
   ladders = search.best_ladders(reactance, options.ends, scale, limit)
   Console.print(report.summary(ladders, search.count_ladders(reactance, options.ends)))
+  if report.scale_note(ladders[0], scale) is some(note) { Console.print(note) }
   for index, ladder in ladders {
     Console.print("\n\n{report.describe(index + 1, ladder, scale)}")
   }
@@ -42,6 +61,7 @@ fn print_ladders(reactance: Reactance, options: Options, scale: Scale) {
 
 fn main() -> u8 {
   options = cli.read<Options>("ladder") catch e { return cli.report(e) }
+  scale = options.scale() catch e { return cli.report(e) }
   written = options.formula.text()
   impedance = parser.parse(written) catch e { return report_syntax_error(written, e) }
   Console.print("Z(s) = {impedance}\n")
@@ -50,6 +70,6 @@ fn main() -> u8 {
     return cannot_be_built
   }
 
-  print_ladders(reactance, options, Scale {})
+  print_ladders(reactance, options, scale)
   0
 }

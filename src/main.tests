@@ -85,3 +85,34 @@ test "each printed continued fraction, entered again, is the original formula" w
     }
   })
 }
+
+const textbook = "'(s^2 + 1)(s^2 + 9) / s(s^2 + 4)'"
+
+test "values are scaled, and the exact ones are kept" with scenarios {
+  with_tool(() => {
+    output = run_command("{textbook} --ohms 50 --hertz 1M --ends high").stdout
+    expect output.contains("Scaled from 1 ohm to 50 ohm and from 1 rad/s to 1 MHz.")
+    expect output.contains("  7.958 uH  530.5 pF  19.1 uH   884.2 pF\n")
+    expect output.contains("C2    shunt   high  530.5 pF  practical  1/6 F\n")
+    expect run_command(textbook).stdout.contains("scale it with --ohms and --hertz")
+  })
+}
+
+test "the scale decides which ladder is the most practical" with scenarios {
+  with_tool(() => {
+    // At 1 ohm and 1 GHz the coils are too small, and the low end has the largest. At 100 Hz
+    // they're too large, and the mixed ladder has the smallest.
+    radio = run_command("{textbook} --ohms 1 --hertz 1G --top 1").stdout
+    expect radio.contains("Ladder 1: from the low end") and radio.contains("x too small")
+    audio = run_command("{textbook} --ohms 600 --hertz 100 --top 1").stdout
+    expect audio.contains("Ladder 1: from both ends") and audio.contains("x too large")
+  })
+}
+
+test "a scale that would make a part negative or zero is refused" with scenarios {
+  with_tool(() => {
+    refused = run_command("s {each("--ohms", "--hertz")}={each("0", "-50", "fifty")}")
+    expect refused.exit_code == 2 and refused.stdout == ""
+    expect refused.stderr.contains("has to be a number above zero")
+  })
+}

@@ -23,6 +23,22 @@ pub fn summary(ladders: [Ladder], total: Integer) -> Text {
   "The most practical {ladders.size} of {total} ladders of {parts}. For the rest, add --all."
 }
 
+// Says what the values are scaled to, or suggests scaling if even the best ladder needs it.
+pub fn scale_note(best: Ladder, scale: Scale) -> Text? {
+  var changes = List<Text>()
+  if scale.ohms is some(ohms) {
+    changes.push("from 1 ohm to {units.amount(ohms, "ohm", 12)}")
+  }
+
+  if scale.hertz is some(hertz) {
+    changes.push("from 1 rad/s to {units.amount(hertz, "Hz", 12)}")
+  }
+
+  if not changes.is_empty() { return "Scaled {changes.join(" and ")}." }
+  if rating.rate(best.parts, scale).is_in_range() { return none }
+  "If the formula is normalized, scale it with --ohms and --hertz before you trust the ranking."
+}
+
 pub fn describe(rank: Int, ladder: Ladder, scale: Scale) -> Text {
   sections: List<List<Text>> = [
     ["Ladder {rank}: {form(ladder.parts)}", "Z(s) = {explain.continued_fraction(ladder.parts)}"],
