@@ -78,6 +78,19 @@ pub fn Unfinished.peeled(self, end: End) -> Progress {
   :finished(Ladder { formula: @formula, parts })
 }
 
+// Does this ladder's divisions again, since their remainders are too large to keep for every
+// ladder.
+pub fn Ladder.steps(self) -> List<Step> {
+  var steps = List<Step>(), rest = @formula.value
+  for part in @parts {
+    step = division.peel(rest, division.end_of(part)) catch _ { panic("this step worked before") }
+    steps.push(step)
+    rest = step.rest() else break
+  }
+
+  steps
+}
+
 proof fn still_folds_back(ladder: Unfinished, step: Step, load: Quotient, s: Int) {
   require s > 0, load.gives(step.load(s))
   require step.part.in_front_of(step.load(s), s).gives(ladder.rest.at(s))

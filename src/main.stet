@@ -20,6 +20,7 @@ data Options {
   ends: Ends = :both,  // which frequency ends to peel parts from
   top: Count = 10,     // how many ladders to show
   all: Bool,           // show every ladder, whatever --top says
+  steps: Bool,         // show each ladder's divisions
 }
 
 Options is cli.Cli {
@@ -55,7 +56,7 @@ fn print_ladders(reactance: Reactance, options: Options, scale: Scale) {
   Console.print(report.summary(ladders, search.count_ladders(reactance, options.ends)))
   if report.scale_note(ladders[0], scale) is some(note) { Console.print(note) }
   for index, ladder in ladders {
-    Console.print("\n\n{report.describe(index + 1, ladder, scale)}")
+    Console.print("\n\n{report.describe(index + 1, ladder, scale, options.steps)}")
   }
 }
 

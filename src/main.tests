@@ -116,3 +116,22 @@ test "a scale that would make a part negative or zero is refused" with scenarios
     expect refused.stderr.contains("has to be a number above zero")
   })
 }
+
+test "--steps shows each division, down to a remainder of zero" with scenarios {
+  expected = """
+      Step 1, low end: divide the admittance 1/Z = (2s^2 + 1) / (s^3 + 3s)
+        quotient   1/(3s), so shunt coil L1 = 3 H
+        remainder  (5s) / (3s^2 + 9)
+      Step 2, low end: divide the impedance Z = (3s^2 + 9) / (5s)
+        quotient   9/(5s), so series capacitor C2 = 5/9 F
+        remainder  (3s) / 5
+      Step 3, low end: divide the admittance 1/Z = 5 / (3s)
+        quotient   5/(3s), so shunt coil L3 = 3/5 H
+        remainder  0
+
+    """
+  with_tool(() => {
+    command = "'(s^3 + 3s) / (2s^2 + 1)' --ends low"
+    expect run_command("{command} --steps").stdout == "{run_command(command).stdout}\n{expected}"
+  })
+}

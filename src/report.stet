@@ -20,7 +20,7 @@ pub fn summary(ladders: [Ladder], total: Integer) -> Text {
     return "{total} ladders of {parts}, the most practical first."
   }
 
-  "The most practical {ladders.size} of {total} ladders of {parts}. For the rest, add --all."
+  "The most practical {ladders.size} of {total} ladders of {parts}. For more, use --top or --all."
 }
 
 // Says what the values are scaled to, or suggests scaling if even the best ladder needs it.
@@ -39,12 +39,16 @@ pub fn scale_note(best: Ladder, scale: Scale) -> Text? {
   "If the formula is normalized, scale it with --ohms and --hertz before you trust the ranking."
 }
 
-pub fn describe(rank: Int, ladder: Ladder, scale: Scale) -> Text {
-  sections: List<List<Text>> = [
+pub fn describe(rank: Int, ladder: Ladder, scale: Scale, shows_steps: Bool) -> Text {
+  var sections: List<List<Text>> = [
     ["Ladder {rank}: {form(ladder.parts)}", "Z(s) = {explain.continued_fraction(ladder.parts)}"],
     diagram.draw(ladder.parts, scale),
     parts_list(ladder.parts, scale) + [verdict(ladder.parts, scale)],
   ]
+  if shows_steps {
+    sections.push(explain.steps(ladder.formula.value, ladder.steps()))
+  }
+
   sections.map(lines => lines.join("\n")).join("\n\n")
 }
 
