@@ -42,7 +42,7 @@ fn rounded(value: Fraction, digit_count: DigitCount) -> Rounded {
 }
 
 fn Rounded.with_point_after(self, whole_digits: Int) -> Text {
-  if whole_digits == @digits.size { return @digits }
+  if whole_digits >= @digits.size { return @digits.pad_end(whole_digits, '0') }
   "{@digits[..whole_digits]}.{@digits[whole_digits..]}".without_trailing_zeros()
 }
 
@@ -56,9 +56,13 @@ pub fn amount(value: Fraction, unit: Str, digit_count: DigitCount = 4) -> Text {
   "{number.with_point_after(number.exponent - prefix.exponent + 1)} {prefix.symbol}{unit}"
 }
 
-// Writes how many times one value is another, such as "2.4x".
+// Writes how many times one value is another, such as "2.4x" or "32,200x".
 pub fn factor(value: Fraction) -> Text {
   number = rounded(value, 4)
-  is_plain = 0 <= number.exponent < 4
-  "{if is_plain { number.with_point_after(number.exponent + 1) } else { number.scientific() }}x"
+  written = match number.exponent {
+    0..=8 => number.with_point_after(number.exponent + 1).with_commas()
+    else => number.scientific()
+  }
+
+  "{written}x"
 }

@@ -12,8 +12,9 @@ test "no value is too large or too small to write" {
   expect amount(power_of_ten(-400).times(Fraction(3, 2)), "F") == "1.5e-400 F"
   expect amount(power_of_ten(12), "H") == "1e12 H"
   expect factor(Fraction(12, 5)) == "2.4x"
-  expect factor(Fraction(2500)) == "2500x"
-  expect factor(Fraction(25_000)) == "2.5e4x"
+  expect factor(Fraction(2500)) == "2,500x"
+  expect factor(Fraction(32_196)) == "32,200x"
+  expect factor(Fraction(2_500_000_000)) == "2.5e9x"
 }
 
 test "only a number above zero is read" {
