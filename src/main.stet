@@ -1,4 +1,5 @@
 // The command line. Only this module reads or prints anything.
+import big { Integer }
 import cli
 import io
 import printf
@@ -50,10 +51,21 @@ fn Options.scale(self) -> Scale {
   }
 }
 
+// If every ladder's worst part comes late, the search can't skip any of them. This many then take
+// a few seconds, and every two more parts at least triple that.
+const many_ladders = Integer.from_int(10_000)
+
 fn print_ladders(reactance: Reactance, options: Options, scale: Scale) {
+  total = search.count_ladders(reactance, options.ends)
+  if total.compare(many_ladders) > 0 {
+    io.print_error(
+      "ladder: ranking {total} ladders may take very long. --ends high or low gives one quickly."
+    )
+  }
+
   limit: Int? = if options.all { none } else { options.top }
   ladders = search.best_ladders(reactance, options.ends, scale, limit)
-  Console.print(report.summary(ladders, search.count_ladders(reactance, options.ends)))
+  Console.print(report.summary(ladders, total))
   if report.scale_note(ladders[0], scale) is some(note) { Console.print(note) }
   for index, ladder in ladders {
     Console.print("\n\n{report.describe(index + 1, ladder, scale, options.steps)}")

@@ -135,3 +135,13 @@ test "--steps shows each division, down to a remainder of zero" with scenarios {
     expect run_command("{command} --steps").stdout == "{run_command(command).stdout}\n{expected}"
   })
 }
+
+test "a search that may be long is announced, along with the quick way" with scenarios {
+  formula = "'s + 1/s{List.filled_by(9, at => " + s/(s^2 + {at + 1})").join("")}'"
+  with_tool(() => {
+    ranked = run_command("{formula} --top 1")
+    expect ranked.exit_code == 0 and ranked.stdout.count("\nLadder ") == 1
+    expect ranked.stderr.starts_with("ladder: ranking 19683 ladders may take very long. --ends")
+    expect run_command("{formula} --ends high").stderr == ""
+  })
+}
