@@ -21,6 +21,9 @@ expect_text() {
 expect_exit 0 "$PROGRAM" '1/2 s + 1/s'
 expect_text out 'Z(s) = (s^2 + 2) / (2s)'
 
+expect_exit 1 "$PROGRAM" '(s^2 - 1) / s'
+expect_text out 'no capacitor has a negative value'
+
 expect_exit 2 "$PROGRAM" 's +'
 expect_text err 'expected a number'
 
