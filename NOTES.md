@@ -20,3 +20,19 @@ The spec doesn't settle these, so each has a choice that the owner may want to c
 5. No ladder is missed or listed twice, and a more practical one never comes after a less practical
    one.
 6. The diagram and the scaled values are those of the ladder that was found.
+
+## Other rules
+- Common factors are canceled before any test, so one that cancels never causes a refusal.
+- The tests are made in this order, and the first failure is shown: no resistance, the high end, the
+  low end, and then the divisions from the high end. An impedance of zero is refused as a plain wire.
+- Two ladders are one circuit, and are listed once, if they differ only in the order of neighbors
+  that are both in series or both shunts, or in whether the last part is drawn as a shunt.
+- Of two ladders with the same rating, the one that takes the high end sooner comes first.
+- Without `--ohms` or `--hertz`, values are rated as real henries and farads. If even the best ladder
+  is then out of range, the output suggests scaling.
+- With more than 10,000 ladders to rank, a warning goes to standard error before the search starts.
+- A formula may begin with `Z =` or `Z(s) =`, so any printed `Z(s)` line can be entered again.
+- A number can't directly follow another factor, so `s2` and `1 1/2` are refused.
+- Parentheses can nest 1,999 deep. Powers and digits have no limit of their own, so an absurd one
+  can run out of time or memory.
+- A diagram that's wider than 80 columns goes on below, with `>` at the cut.
