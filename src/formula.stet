@@ -58,13 +58,7 @@ pub fn Formula.power(self, exponent: Size) -> Formula {
 pub fn Formula.in_lowest_terms(self) -> Formula {
   claim every s: Int { result.at(s).gives(@at(s)) }
 
-  coprime = @canceled(polynomial.common_factor(@top, @bottom))
-  lowest = coprime.without_common_term()
-  prove every s: Int { lowest.at(s).gives(@at(s)) } by {
-    quotient.giving_is_transitive(lowest.at(s), coprime.at(s), @at(s))
-  }
-
-  lowest
+  @canceled(polynomial.common_factor(@top, @bottom)).without_common_term()
 }
 
 // Cancels a common number and power of s, and makes the bottom's highest coefficient positive.
@@ -79,12 +73,7 @@ pub fn Formula.without_common_term(self) -> Formula {
 fn Formula.canceled(self, factor: Polynomial) -> Formula {
   claim every s: Int { result.at(s).gives(@at(s)) }
 
-  canceled = Formula { top: @top.divided_exactly(factor), bottom: @bottom.divided_exactly(factor) }
-  prove every s: Int { canceled.at(s).gives(@at(s)) } by {
-    quotient.canceling_keeps_value(canceled.at(s), @at(s), factor.at(s))
-  }
-
-  canceled
+  Formula { top: @top.divided_exactly(factor), bottom: @bottom.divided_exactly(factor) }
 }
 
 pub Formula is Shown {

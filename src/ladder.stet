@@ -60,6 +60,7 @@ pub fn Unfinished.peeled(self, end: End) -> Progress {
   step = division.peel(@rest, end)
   parts = @parts + [step.part]
   if step.rest() is some(rest) {
+    // The load is what's still to be built.
     prove every s: Int {
       if s > 0 { folded_onto(parts, rest.at(s), s).gives(@formula.at(s)) }
     } by {
@@ -69,6 +70,7 @@ pub fn Unfinished.peeled(self, end: End) -> Progress {
     return :unfinished(Unfinished { formula: @formula, parts, rest })
   }
 
+  // Nothing is left, so the load is a short or an open circuit.
   prove every s: Int {
     if s > 0 { folded(parts, s).gives(@formula.at(s)) }
   } by {
@@ -99,9 +101,13 @@ proof fn still_folds_back(ladder: Unfinished, step: Step, load: Quotient, s: Int
 
   parts = ladder.parts + [step.part]
   circuit.equal_loads(parts, load, step.load(s), s)
+
+  // The new part and its load equal the old rest, so they can take its place.
   circuit.equal_loads(ladder.parts, step.part.in_front_of(step.load(s), s), ladder.rest.at(s), s)
   behind = folded_onto(parts, step.load(s), s)
   before = folded_onto(ladder.parts, ladder.rest.at(s), s)
   quotient.giving_is_transitive(behind, before, ladder.formula.at(s))
+
+  // So the new ladder equals the old one, which equals the formula.
   quotient.giving_is_transitive(folded_onto(parts, load, s), behind, ladder.formula.at(s))
 }

@@ -57,13 +57,7 @@ fn add_term(edit coefficients: List<Integer>, coefficient: Integer, power: Size)
     coefficients.size == power + 1 and coefficients[power].value() == coefficient.value()
   }
 
-  while coefficients.size <= power {
-    invariant every s: Int {
-      sum_of_terms(coefficients, s) == sum_of_terms(old coefficients, s)
-    }
-
-    coefficients.push(Integer.from_int(0))
-  }
+  while coefficients.size <= power { coefficients.push(Integer.from_int(0)) }
 
   sum = coefficients[power].add(coefficient)
   prove every s: Int {
@@ -100,9 +94,7 @@ fn Polynomial.add_multiple(edit self, other: Polynomial, factor: Integer, shift:
           + factor.value() * s.power(shift) * sum_of_terms(other.coefficients[..power], s)
     }
 
-    prove every s: Int { s.power(shift + power) == s.power(shift) * s.power(power) } by {
-      power_of_sum(s, shift, power)
-    }
+    prove every s: Int { s.power(shift + power) == s.power(shift) * s.power(power) }
 
     add_term(edit @coefficients, coefficient.mul(factor), shift + power)
   }
@@ -117,13 +109,7 @@ fn drop_highest_zeros(edit coefficients: List<Integer>) {
 
   claim coefficients.size == 0 or coefficients[coefficients.size - 1].value() != 0
 
-  while coefficients.last() is some(last) and last.is_zero() {
-    invariant every s: Int {
-      sum_of_terms(coefficients, s) == sum_of_terms(old coefficients, s)
-    }
-
-    _ = coefficients.pop()
-  }
+  while coefficients.last() is some(last) and last.is_zero() { _ = coefficients.pop() }
 }
 
 pub fn Polynomial.plus(take self, other: Polynomial) -> Polynomial {

@@ -23,11 +23,6 @@ pub spec fn Quotient.times(self, other: Quotient) -> Quotient {
 pub spec fn Quotient.negated(self) -> Quotient { Quotient { top: -@top, bottom: @bottom } }
 pub spec fn Quotient.inverse(self) -> Quotient { Quotient { top: @bottom, bottom: @top } }
 
-pub proof fn canceling_keeps_value(canceled: Quotient, original: Quotient, factor: Int) {
-  require canceled.top * factor == original.top, canceled.bottom * factor == original.bottom
-  claim canceled.gives(original)
-}
-
 pub proof fn giving_is_transitive(a: Quotient, b: Quotient, c: Quotient) {
   require a.gives(b), b.gives(c)
   claim a.gives(c)

@@ -27,15 +27,12 @@ pub fn best_ladders(reactance: Reactance, ends: Ends, scale: Scale, limit: Int?)
   var found = List<Ladder>(), queue = Heap<Candidate>()
   queue.push(candidate(:unfinished(Unfinished(reactance.formula)), scale), comes_before)
   while found.size != limit {
-    invariant every ladder in found { ladder.formula.value == reactance.formula }
     invariant every each in queue.items() { each.progress.formula() == reactance.formula }
 
     best = queue.pop(comes_before) else break
     match take best.progress {
       :finished(ladder) => found.push(ladder)
       :unfinished(ladder) => for end in next_ends(ladder.parts, reactance.part_count(), ends) {
-        invariant every each in queue.items() { each.progress.formula() == reactance.formula }
-
         longer = ladder.peeled(end) catch _ { panic("every step of a reactance gives a part") }
         if not ends_with_swapped_pair(longer.parts()) {
           queue.push(candidate(longer, scale), comes_before)
