@@ -84,6 +84,17 @@ fn every_ladder(ladder: Unfinished) -> List<Ladder> {
   all
 }
 
+// Spells the end that each part came from, as in "hhl". So of two ladders, the one that takes the
+// high end sooner has the earlier spelling.
+fn ends_taken(ladder: Ladder) -> Text {
+  ladder.parts
+    .map(part => match (part.kind, part.placement) {
+      (:coil, :series) | (:capacitor, :shunt) => "h"
+      (:coil, :shunt) | (:capacitor, :series) => "l"
+    })
+    .join("")
+}
+
 fn check_search(reactance: Reactance, scale: Scale) {
   found = best_ladders(reactance, :both, scale, none)
   wirings = Set.of(found.map(each => wiring(each.parts)))
@@ -96,9 +107,14 @@ fn check_search(reactance: Reactance, scale: Scale) {
     expect ladder.parts.size == reactance.part_count()
     expect parser.parse(impedance_of(ladder.parts)) == reactance.formula
     expect rank == 0 or not ratings[rank].is_better_than(ratings[rank - 1])
+    if rank > 0 and ratings[rank] == ratings[rank - 1] {
+      expect ends_taken(found[rank - 1]) < ends_taken(ladder)
+    }
   }
 
-  expect best_ladders(reactance, :both, scale, 2) == found.first_items(2)
+  for limit in [1, 2, 10] {
+    expect best_ladders(reactance, :both, scale, limit) == found.first_items(limit)
+  }
 }
 
 test "any real circuit is accepted, and its ladders are each found once, best first" (
@@ -117,4 +133,28 @@ test "so are those of longer formulas" {
     ohms: Fraction(600),
     hertz: Fraction(1000),
   })
+}
+
+const radio = Scale { ohms: Fraction(50), hertz: Fraction(1_000_000) }
+
+test "of two ladders with the same rating, the one that takes the high end sooner comes first" {
+  found = best_ladders(Reactance(parser.parse("(s^3 + 2s) / (2s^2 + 1)")), :both, radio, none)
+  expect found.map(ends_taken) == ["hhh", "lll"]
+  expect rating.rate(found[0].parts, radio) == rating.rate(found[1].parts, radio)
+}
+
+// Swapping s for 1/s leaves these as they are, or inverts them. So their ladders come in mirror
+// images, which have the same spread.
+test "ties are settled that way all through a longer list" {
+  reactance = Reactance(
+    parser.parse(
+      each(
+        "s + 1/s + s/(s^2 + 2) + s/(2s^2 + 1)",
+        "s(s^2 + 1/2)(s^2 + 3) / (3s^2 + 1)(1/2 s^2 + 1)",
+      )
+    )
+  )
+  ratings = best_ladders(reactance, :both, radio, none).map(each => rating.rate(each.parts, radio))
+  expect ratings.count(each => ratings.count(other => other == each) > 1) >= 4
+  check_search(reactance, radio)
 }
