@@ -1,0 +1,51 @@
+import ./fraction { Fraction }
+import ./parser
+import ./reactance { Reactance }
+import ./search
+
+fn best(formula: Str) -> Ladder {
+  search.best_ladders(Reactance(parser.parse(formula)), :high, Scale {}, 1)[0]
+}
+
+fn last_line(formula: Str, scale: Scale = Scale {}) -> Text {
+  lines = describe(1, best(formula), scale, shows_steps: false).lines()
+  lines[lines.size - 1]
+}
+
+test "the last line gives the worst part's excess, and then the spread" {
+  expect last_line("s") == "The worst part is 10x out of range, and the spread of values is 1x."
+
+  // The coils are 2 H and 6 H, and the capacitor is 1 uF.
+  expect last_line("2s + 1/(1e-6s + 1/(6s))")
+    == "The worst part is 60x out of range, and the spread of values is 3x."
+
+  // The coils are 1 mH and 4 mH, and the capacitors are 2 pF and 10 pF.
+  expect last_line("1e-3s + 1/(2e-12s + 1/(4e-3s + 1/(1e-11s)))")
+    == "The worst part is 5x out of range, and the spread of values is 20x."
+}
+
+test "the last line is about the scaled values" {
+  formula = "2s + 1/(s + 1/(6s))"
+  expect last_line(formula, Scale { ohms: Fraction(50), hertz: Fraction(1_000_000) })
+    == "Every part is practical, and the spread of values is 3x."
+  expect last_line(formula, Scale { ohms: Fraction(1000) })
+    == "The worst part is 60,000x out of range, and the spread of values is 3x."
+}
+
+test "each part says how far out of range it is, and which way" {
+  expect parts_list(best("0.3s + 1/(2e-12s + 1/(25e-9s + 1/(1e-9s)))").parts, Scale {}) == [
+    "Part  Placed  End   Value   Size          Exact, unscaled",
+    "L1    series  high  300 mH  3x too large  3/10 H",
+    "C2    shunt   high  2 pF    5x too small  1/500000000000 F",
+    "L3    series  high  25 nH   4x too small  1/40000000 H",
+    "C4    shunt   high  1 nF    practical     1/1000000000 F",
+  ]
+}
+
+test "the note names each scale that was given, and suggests one only when it's needed" {
+  expect scale_note(best("s"), Scale { ohms: Fraction(1200) }) == "Scaled from 1 ohm to 1.2 kohm."
+  expect scale_note(best("s"), Scale { hertz: Fraction(7_012_345) })
+    == "Scaled from 1 rad/s to 7.012345 MHz."
+  expect scale_note(best("s"), Scale {}) is some(note) and note.contains("scale it with --ohms")
+  expect scale_note(best("0.1s"), Scale {}) is none
+}
