@@ -1,13 +1,22 @@
 // Exact fractions above zero, which are what the values of parts are.
 import big { Integer }
+import ./quotient { Quotient }
 
 // A fraction in lowest terms, so `==` compares values.
 pub type Fraction { pub readonly top: Integer, pub readonly bottom: Integer }
   claim @top.value() > 0 and @bottom.value() > 0
 
+// The number that it stands for.
+pub spec fn Fraction.exact(self) -> Quotient {
+  Quotient { top: @top.value(), bottom: @bottom.value() }
+}
+
 // Returns none unless both numbers are above zero.
 pub fn Fraction.of(top: Integer, bottom: Integer) -> Fraction? {
   claim (result is not none) == (top.value() > 0 and bottom.value() > 0)
+  claim if result is some(made) {
+    made.exact().gives(Quotient { top: top.value(), bottom: bottom.value() })
+  }
 
   if not is_positive(top) or not is_positive(bottom) { return none }
   in_lowest_terms(top, bottom)
@@ -15,6 +24,7 @@ pub fn Fraction.of(top: Integer, bottom: Integer) -> Fraction? {
 
 pub fn Fraction.new(top: Int, bottom: Int = 1) -> Fraction {
   require top > 0, bottom > 0
+  claim result.exact().gives(Quotient { top, bottom })
 
   in_lowest_terms(Integer.from_int(top), Integer.from_int(bottom))
 }
@@ -49,13 +59,23 @@ pub fn divide_exactly(number: Integer, divisor: Integer) -> Integer {
   division.quotient
 }
 
-pub fn Fraction.inverse(self) -> Fraction { Fraction { top: @bottom, bottom: @top } }
+pub fn Fraction.inverse(self) -> Fraction {
+  claim result.exact() == @exact().inverse()
+
+  Fraction { top: @bottom, bottom: @top }
+}
 
 pub fn Fraction.times(self, other: Fraction) -> Fraction {
+  claim result.exact().gives(@exact().times(other.exact()))
+
   in_lowest_terms(@top.mul(other.top), @bottom.mul(other.bottom))
 }
 
-pub fn Fraction.over(self, other: Fraction) -> Fraction { @times(other.inverse()) }
+pub fn Fraction.over(self, other: Fraction) -> Fraction {
+  claim result.exact().gives(@exact().over(other.exact()))
+
+  @times(other.inverse())
+}
 
 pub fn Fraction.is_below(self, other: Fraction) -> Bool {
   claim result == (@top.value() * other.bottom.value() < other.top.value() * @bottom.value())
@@ -64,6 +84,8 @@ pub fn Fraction.is_below(self, other: Fraction) -> Bool {
 }
 
 pub fn power_of_ten(exponent: Int) -> Fraction {
+  claim result.exact() == quotient.power_of_ten(exponent)
+
   power = Integer.from_int(10).pow(exponent.abs())
   whole = Fraction { top: power, bottom: Integer.from_int(1) }
   if exponent < 0 { whole.inverse() } else { whole }
