@@ -15,7 +15,7 @@ pub spec fn Fraction.exact(self) -> Quotient {
 pub fn Fraction.of(top: Integer, bottom: Integer) -> Fraction? {
   claim (result is not none) == (top.value() > 0 and bottom.value() > 0)
   claim if result is some(made) {
-    made.exact().gives(Quotient { top: top.value(), bottom: bottom.value() })
+    made.exact().equals(Quotient { top: top.value(), bottom: bottom.value() })
   }
 
   if not is_positive(top) or not is_positive(bottom) { return none }
@@ -24,7 +24,7 @@ pub fn Fraction.of(top: Integer, bottom: Integer) -> Fraction? {
 
 pub fn Fraction.new(top: Int, bottom: Int = 1) -> Fraction {
   require top > 0, bottom > 0
-  claim result.exact().gives(Quotient { top, bottom })
+  claim result.exact().equals(Quotient { top, bottom })
 
   in_lowest_terms(Integer.from_int(top), Integer.from_int(bottom))
 }
@@ -66,21 +66,28 @@ pub fn Fraction.inverse(self) -> Fraction {
 }
 
 pub fn Fraction.times(self, other: Fraction) -> Fraction {
-  claim result.exact().gives(@exact().times(other.exact()))
+  claim result.exact().equals(@exact().times(other.exact()))
 
   in_lowest_terms(@top.mul(other.top), @bottom.mul(other.bottom))
 }
 
 pub fn Fraction.over(self, other: Fraction) -> Fraction {
-  claim result.exact().gives(@exact().over(other.exact()))
+  claim result.exact().equals(@exact().over(other.exact()))
 
   @times(other.inverse())
 }
 
 pub fn Fraction.is_below(self, other: Fraction) -> Bool {
   claim result == (@top.value() * other.bottom.value() < other.top.value() * @bottom.value())
+  claim result == not other.exact().is_at_most(@exact())
 
   @top.mul(other.bottom).compare(other.top.mul(@bottom)) < 0
+}
+
+pub fn Fraction.max(take self, take other: Fraction) -> Fraction {
+  claim result.exact() == quotient.larger(@exact(), other.exact())
+
+  if @is_below(other) { other } else { self }
 }
 
 pub fn power_of_ten(exponent: Int) -> Fraction {

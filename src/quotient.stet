@@ -51,13 +51,68 @@ pub proof fn adding_to_both(term: Quotient, a: Quotient, b: Quotient) {
   claim term.plus(a).gives(term.plus(b))
 }
 
-// A product stays the same if its factors are swapped for equal ones.
-pub proof fn equal_factors(product: Quotient, a: Quotient, b: Quotient, c: Quotient, d: Quotient) {
-  require a.is_positive(), b.is_positive(), c.is_positive(), d.is_positive()
-  require product.gives(a.times(b)), a.gives(c), b.gives(d)
-  claim product.gives(c.times(d))
+// This only orders numbers above zero, and is false of any others.
+pub spec fn Quotient.is_at_most(self, other: Quotient) -> Bool {
+  opaque
 
-  prove a.times(b).gives(c.times(d))
+  @is_positive() and other.is_positive() and @top * other.bottom <= other.top * @bottom
+}
 
-  giving_is_transitive(product, a.times(b), c.times(d))
+// The two are the same number, and it's above zero.
+pub spec fn Quotient.equals(self, other: Quotient) -> Bool {
+  @is_at_most(other) and other.is_at_most(self)
+}
+
+pub spec fn larger(a: Quotient, b: Quotient) -> Quotient {
+  if b.is_at_most(a) { a } else { b }
+}
+
+pub spec fn smaller(a: Quotient, b: Quotient) -> Quotient {
+  if a.is_at_most(b) { a } else { b }
+}
+
+pub proof fn order_is_total(a: Quotient, b: Quotient) {
+  about a.is_at_most(b)
+  claim (a.is_at_most(b) or b.is_at_most(a)) == (a.is_positive() and b.is_positive())
+}
+
+pub proof fn order_is_transitive(a: Quotient, b: Quotient, c: Quotient) {
+  about a.is_at_most(b), b.is_at_most(c)
+  claim if a.is_at_most(b) and b.is_at_most(c) { a.is_at_most(c) }
+}
+
+pub proof fn inverting_reverses_order(a: Quotient, b: Quotient) {
+  claim a.is_at_most(b) == b.inverse().is_at_most(a.inverse())
+}
+
+pub proof fn multiplying_keeps_order(a: Quotient, b: Quotient, c: Quotient, d: Quotient) {
+  require a.is_at_most(c), b.is_at_most(d)
+  claim a.times(b).is_at_most(c.times(d))
+
+  prove a.times(b).is_at_most(c.times(b))
+  prove c.times(b).is_at_most(c.times(d))
+}
+
+pub proof fn dividing_keeps_order(a: Quotient, b: Quotient, c: Quotient, d: Quotient) {
+  require a.is_at_most(c), d.is_at_most(b)
+  claim a.over(b).is_at_most(c.over(d))
+
+  inverting_reverses_order(d, b)
+  multiplying_keeps_order(a, b.inverse(), c, d.inverse())
+}
+
+pub proof fn multiplying_equals(a: Quotient, b: Quotient, c: Quotient, d: Quotient) {
+  require a.equals(c), b.equals(d)
+  claim a.times(b).equals(c.times(d))
+
+  multiplying_keeps_order(a, b, c, d)
+  multiplying_keeps_order(c, d, a, b)
+}
+
+pub proof fn dividing_equals(a: Quotient, b: Quotient, c: Quotient, d: Quotient) {
+  require a.equals(c), b.equals(d)
+  claim a.over(b).equals(c.over(d))
+
+  dividing_keeps_order(a, b, c, d)
+  dividing_keeps_order(c, d, a, b)
 }

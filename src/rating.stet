@@ -1,12 +1,100 @@
 // How practical a ladder's parts are.
+part proofs/rating
+
 import ./circuit { Kind, Part }
 import ./fraction { Fraction, power_of_ten }
+import ./quotient { Quotient, larger, smaller, whole }
 import ./scale { Scale }
 
 pub data Range { smallest: Fraction, largest: Fraction }
+spec data Span { smallest: Quotient, largest: Quotient }
+
+spec fn Range.exact(self) -> Span {
+  Span { smallest: @smallest.exact(), largest: @largest.exact() }
+}
+
+// From 100 nH to 100 mH, and from 10 pF to 10 uF.
+spec fn practical_span(kind: Kind) -> Span {
+  match kind {
+    :coil => Span { smallest: whole(10_000_000).inverse(), largest: whole(10).inverse() }
+    :capacitor => Span {
+      smallest: whole(100_000_000_000).inverse(),
+      largest: whole(100_000).inverse(),
+    }
+  }
+}
+
+// How many times too small or too large a value is, or 1 if it's neither.
+spec fn times_out_of_range(kind: Kind, value: Quotient) -> Quotient {
+  span = practical_span(kind)
+  larger(whole(1), larger(span.smallest.over(value), value.over(span.largest)))
+}
+
+spec fn scaled_excess(kind: Kind, value: Quotient, scale: Scale) -> Quotient {
+  opaque
+
+  claim if value.is_positive() { whole(1).is_at_most(result) }
+
+  times_out_of_range(kind, value.times(scale.factor(kind)))
+}
+
+spec fn part_excess(part: Part, scale: Scale) -> Quotient {
+  scaled_excess(part.kind, part.value.exact(), scale)
+}
+
+// How many times the worst part is out of range after scaling, or 1 if none is.
+pub spec fn worst_excess(parts: [Part], scale: Scale) -> Quotient {
+  claim whole(1).is_at_most(result)
+  claim every part in parts { part_excess(part, scale).is_at_most(result) }
+  claim result == whole(1) or any part in parts { result == part_excess(part, scale) }
+
+  last = parts.last() else return whole(1)
+  larger(worst_excess(parts[..parts.size - 1], scale), part_excess(last, scale))
+}
+
+// The smallest and the largest value of one kind, or none if there's no such part.
+spec fn span_of(parts: [Part], kind: Kind) -> Span? {
+  claim (result is none) == every part in parts { part.kind != kind }
+  claim if result is some(span) {
+    (any part in parts { part.kind == kind and part.value.exact() == span.smallest })
+      and (any part in parts { part.kind == kind and part.value.exact() == span.largest })
+  }
+
+  claim if result is some(span) {
+    every part in parts {
+      if part.kind == kind {
+        span.smallest.is_at_most(part.value.exact()) and part.value.exact().is_at_most(span.largest)
+      }
+    }
+  }
+
+  last = parts.last() else return none
+  before = span_of(parts[..parts.size - 1], kind)
+  if last.kind != kind { return before }
+  value = last.value.exact()
+  span = before else return Span { smallest: value, largest: value }
+  Span { smallest: smaller(span.smallest, value), largest: larger(span.largest, value) }
+}
+
+spec fn kind_spread(parts: [Part], kind: Kind) -> Quotient {
+  claim result.is_positive()
+
+  if span_of(parts, kind) is some(span) { span.largest.over(span.smallest) } else { whole(1) }
+}
+
+// The largest coil over the smallest, times the same for the capacitors.
+pub spec fn spread_of(parts: [Part]) -> Quotient {
+  opaque
+
+  claim result.is_positive()
+
+  kind_spread(parts, :coil).times(kind_spread(parts, :capacitor))
+}
 
 // The values that are easy to buy or wind, and that behave well in a filter.
 pub fn practical_range(kind: Kind) -> Range {
+  claim result.exact() == practical_span(kind)
+
   match kind {
     :coil => Range { smallest: power_of_ten(-7), largest: power_of_ten(-1) }
     :capacitor => Range { smallest: power_of_ten(-11), largest: power_of_ten(-5) }
@@ -18,6 +106,16 @@ pub type Misfit = too_small(Fraction) | too_large(Fraction)
 
 // Returns none for a practical value, in real henries or farads.
 pub fn misfit(kind: Kind, value: Fraction) -> Misfit? {
+  spec span = practical_span(kind)
+  spec exact = value.exact()
+  claim match result {
+    none => span.smallest.is_at_most(exact) and exact.is_at_most(span.largest)
+    some(:too_small(times)) =>
+      not span.smallest.is_at_most(exact) and times.exact().equals(span.smallest.over(exact))
+    some(:too_large(times)) =>
+      not exact.is_at_most(span.largest) and times.exact().equals(exact.over(span.largest))
+  }
+
   range = practical_range(kind)
   if value.is_below(range.smallest) { return :too_small(range.smallest.over(value)) }
   if range.largest.is_below(value) { return :too_large(value.over(range.largest)) }
@@ -28,35 +126,106 @@ pub fn misfit(kind: Kind, value: Fraction) -> Misfit? {
 // is. `spread` is the largest coil over the smallest, times the same for the capacitors.
 pub data Rating { excess: Fraction, spread: Fraction }
 
-// Adding a part must never improve a rating, since the search relies on that to skip ladders.
+pub spec fn Rating.is_of(self, parts: [Part], scale: Scale) -> Bool {
+  @excess.exact().equals(worst_excess(parts, scale)) and @spread.exact().equals(spread_of(parts))
+}
+
 pub fn rate(parts: [Part], scale: Scale) -> Rating {
-  var excess = Fraction(1), spread = Fraction(1)
-  for kind in Kind.all {
-    range = range_of(parts, kind) else continue
-    spread = spread.times(range.largest.over(range.smallest))
-    for value in [range.smallest, range.largest] {
-      if misfit(kind, scale.value_of(kind, value)) is some(:too_small(times) | :too_large(times)) {
-        if excess.is_below(times) { excess = times }
-      }
-    }
+  claim result.is_of(parts, scale)
+
+  coils = rate_kind(parts, :coil, scale)
+  capacitors = rate_kind(parts, :capacitor, scale)
+  proof {
+    quotient.multiplying_equals(
+      coils.spread.exact(),
+      capacitors.spread.exact(),
+      kind_spread(parts, :coil),
+      kind_spread(parts, :capacitor),
+    )
+    unfold spread_of(parts)
   }
 
-  Rating { excess, spread }
+  Rating {
+    excess: coils.excess.max(capacitors.excess),
+    spread: coils.spread.times(capacitors.spread),
+  }
+}
+
+// Rates just the coils or just the capacitors. The worst of them is the smallest or the largest.
+fn rate_kind(parts: [Part], kind: Kind, scale: Scale) -> Rating {
+  claim result.spread.exact().equals(kind_spread(parts, kind))
+  claim whole(1).is_at_most(result.excess.exact())
+  claim result.excess.exact().is_at_most(worst_excess(parts, scale))
+  claim every part in parts {
+    if part.kind == kind { part_excess(part, scale).is_at_most(result.excess.exact()) }
+  }
+
+  range = range_of(parts, kind) else return Rating { excess: Fraction(1), spread: Fraction(1) }
+  prove every part in parts {
+    if part.kind == kind {
+      part_excess(part, scale).is_at_most(
+        larger(
+          scaled_excess(kind, range.smallest.exact(), scale),
+          scaled_excess(kind, range.largest.exact(), scale),
+        )
+      )
+    }
+  } by {
+    worst_is_at_an_end(kind, range.exact(), part.value.exact(), scale)
+  }
+
+  Rating {
+    excess: excess_of(kind, range.smallest, scale).max(excess_of(kind, range.largest, scale)),
+    spread: range.largest.over(range.smallest),
+  }
+}
+
+fn excess_of(kind: Kind, value: Fraction, scale: Scale) -> Fraction {
+  claim result.exact().equals(scaled_excess(kind, value.exact(), scale))
+
+  scaled = scale.value_of(kind, value)
+  proof {
+    equal_values_are_as_far_out(kind, scaled.exact(), value.exact().times(scale.factor(kind)))
+    sides_of_the_range(kind, scaled.exact())
+    unfold scaled_excess(kind, value.exact(), scale)
+  }
+
+  match misfit(kind, scaled) {
+    none => Fraction(1)
+    some(:too_small(times) | :too_large(times)) => times
+  }
 }
 
 fn range_of(parts: [Part], kind: Kind) -> Range? {
-  first = try parts.first_where(part => part.kind == kind)
-  var range = Range { smallest: first.value, largest: first.value }
-  for part in parts {
-    if part.kind != kind { continue }
-    if part.value.is_below(range.smallest) { range.smallest = part.value }
-    if range.largest.is_below(part.value) { range.largest = part.value }
+  claim match result {
+    none => span_of(parts, kind) is none
+    some(range) => span_of(parts, kind) == some(range.exact())
   }
 
-  range
+  var found: Range? = none
+  for done, part in parts {
+    invariant match found {
+      none => span_of(parts[..done], kind) is none
+      some(range) => span_of(parts[..done], kind) == some(range.exact())
+    }
+
+    if part.kind != kind { continue }
+    if edit found is some(range) {
+      if part.value.is_below(range.smallest) { range.smallest = part.value }
+      if range.largest.is_below(part.value) { range.largest = part.value }
+    } else {
+      found = Range { smallest: part.value, largest: part.value }
+    }
+  }
+
+  found
 }
 
-pub fn Rating.is_in_range(self) -> Bool { @excess == Fraction(1) }
+pub fn Rating.is_in_range(self) -> Bool {
+  claim result == @excess.exact().is_at_most(whole(1))
+
+  not Fraction(1).is_below(@excess)
+}
 
 pub fn Rating.is_better_than(self, other: Rating) -> Bool {
   if @excess != other.excess {

@@ -11,12 +11,30 @@ const two_pi = Fraction(6_283_185_307_179_586_477, 1_000_000_000_000_000_000)
 
 // How many times larger every impedance has to be.
 pub spec fn Scale.level(self) -> Quotient {
+  opaque
+
+  claim result.is_positive()
+
   if @ohms is some(ohms) { ohms.exact() } else { quotient.whole(1) }
 }
 
 // The frequency, in rad/s, that 1 rad/s has to move to.
 pub spec fn Scale.frequency(self) -> Quotient {
+  opaque
+
+  claim result.is_positive()
+
   if @hertz is some(hertz) { hertz.exact().times(two_pi.exact()) } else { quotient.whole(1) }
+}
+
+// What the value of each coil, or each capacitor, is multiplied by.
+pub spec fn Scale.factor(self, kind: Kind) -> Quotient {
+  claim result.is_positive()
+
+  match kind {
+    :coil => @level().over(@frequency())
+    :capacitor => @level().inverse().over(@frequency())
+  }
 }
 
 // The size of a part's impedance at a frequency in rad/s.
@@ -29,6 +47,8 @@ pub spec fn ohms_at(frequency: Quotient, kind: Kind, value: Quotient) -> Quotien
 
 // Returns a part's henries or farads.
 pub fn Scale.value_of(self, kind: Kind, value: Fraction) -> Fraction {
+  claim result.exact().equals(value.exact().times(@factor(kind)))
+
   // At the new frequency, its impedance is `ohms` times what it was at 1 rad/s.
   claim ohms_at(@frequency(), kind, result.exact())
     .gives(ohms_at(quotient.whole(1), kind, value.exact()).times(@level()))
@@ -42,17 +62,27 @@ pub fn Scale.value_of(self, kind: Kind, value: Fraction) -> Fraction {
 
   scaled = leveled.over(radians_per_second)
   proof {
-    factor = if kind == :coil { ohms.exact() } else { ohms.exact().inverse() }
     level = if kind == :coil { @level() } else { @level().inverse() }
-    quotient.equal_factors(leveled.exact(), value.exact(), factor, value.exact(), level)
-    quotient.equal_factors(
-      scaled.exact(),
+    quotient.multiplying_equals(value.exact(), ohms.exact(), value.exact(), @level())
+    quotient.dividing_equals(value.exact(), ohms.exact(), value.exact(), @level())
+    quotient.dividing_equals(
       leveled.exact(),
-      radians_per_second.exact().inverse(),
+      radians_per_second.exact(),
       value.exact().times(level),
-      @frequency().inverse(),
+      @frequency(),
     )
+    prove value.exact().times(level).over(@frequency()) == value.exact().times(@factor(kind))
+    prove scaled.exact().equals(value.exact().times(@factor(kind)))
+    factor_is_right(self, kind, value.exact(), scaled.exact())
   }
 
   scaled
+}
+
+proof fn factor_is_right(scale: Scale, kind: Kind, value: Quotient, scaled: Quotient) {
+  require value.is_positive(), scaled.equals(value.times(scale.factor(kind)))
+  claim ohms_at(scale.frequency(), kind, scaled)
+    .gives(ohms_at(quotient.whole(1), kind, value).times(scale.level()))
+
+  prove scaled.gives(value.times(scale.factor(kind)))
 }

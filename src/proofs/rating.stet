@@ -1,0 +1,46 @@
+// Lemmas for the claims in rating.stet.
+part of rating
+
+proof fn sides_of_the_range(kind: Kind, value: Quotient) {
+  require value.is_positive()
+
+  spec span = practical_span(kind)
+  claim span.smallest.is_at_most(value) == span.smallest.over(value).is_at_most(whole(1))
+  claim value.is_at_most(span.largest) == value.over(span.largest).is_at_most(whole(1))
+  claim span.smallest.is_at_most(value) or value.is_at_most(span.largest)
+}
+
+proof fn equal_values_are_as_far_out(kind: Kind, a: Quotient, b: Quotient) {
+  require a.equals(b)
+  claim times_out_of_range(kind, a).equals(times_out_of_range(kind, b))
+
+  larger_is_further_up(kind, a, b)
+  larger_is_further_up(kind, b, a)
+}
+
+proof fn larger_is_further_up(kind: Kind, a: Quotient, b: Quotient) {
+  require a.is_at_most(b)
+
+  spec span = practical_span(kind)
+  claim span.smallest.over(b).is_at_most(span.smallest.over(a))
+  claim a.over(span.largest).is_at_most(b.over(span.largest))
+
+  quotient.dividing_keeps_order(span.smallest, b, span.smallest, a)
+  quotient.dividing_keeps_order(a, span.largest, b, span.largest)
+}
+
+proof fn worst_is_at_an_end(kind: Kind, span: Span, value: Quotient, scale: Scale) {
+  require span.smallest.is_at_most(value), value.is_at_most(span.largest)
+  claim scaled_excess(kind, value, scale).is_at_most(
+    larger(scaled_excess(kind, span.smallest, scale), scaled_excess(kind, span.largest, scale))
+  )
+
+  factor = scale.factor(kind)
+  quotient.multiplying_keeps_order(span.smallest, factor, value, factor)
+  quotient.multiplying_keeps_order(value, factor, span.largest, factor)
+  larger_is_further_up(kind, span.smallest.times(factor), value.times(factor))
+  larger_is_further_up(kind, value.times(factor), span.largest.times(factor))
+  unfold scaled_excess(kind, value, scale)
+  unfold scaled_excess(kind, span.smallest, scale)
+  unfold scaled_excess(kind, span.largest, scale)
+}
