@@ -84,6 +84,15 @@ pub fn Fraction.is_below(self, other: Fraction) -> Bool {
   @top.mul(other.bottom).compare(other.top.mul(@bottom)) < 0
 }
 
+// Returns -1, 0 or 1, as this is below, equal to or above the other.
+pub fn Fraction.compare(self, other: Fraction) -> Int {
+  claim (result <= 0) == @exact().is_at_most(other.exact())
+  claim (result >= 0) == other.exact().is_at_most(@exact())
+
+  if self == other { return 0 }  // Ties are common in ranking, and this saves the multiplying.
+  @top.mul(other.bottom).compare(other.top.mul(@bottom))
+}
+
 pub fn Fraction.max(take self, take other: Fraction) -> Fraction {
   claim result.exact() == quotient.larger(@exact(), other.exact())
 

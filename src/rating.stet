@@ -43,7 +43,7 @@ spec fn part_excess(part: Part, scale: Scale) -> Quotient {
 }
 
 // How many times the worst part is out of range after scaling, or 1 if none is.
-pub spec fn worst_excess(parts: [Part], scale: Scale) -> Quotient {
+spec fn worst_excess(parts: [Part], scale: Scale) -> Quotient {
   claim whole(1).is_at_most(result)
   claim every part in parts { part_excess(part, scale).is_at_most(result) }
   claim result == whole(1) or any part in parts { result == part_excess(part, scale) }
@@ -83,12 +83,28 @@ spec fn kind_spread(parts: [Part], kind: Kind) -> Quotient {
 }
 
 // The largest coil over the smallest, times the same for the capacitors.
-pub spec fn spread_of(parts: [Part]) -> Quotient {
+spec fn spread_of(parts: [Part]) -> Quotient {
   opaque
 
   claim result.is_positive()
 
   kind_spread(parts, :coil).times(kind_spread(parts, :capacitor))
+}
+
+pub spec data Score { excess: Quotient, spread: Quotient }
+
+pub spec fn score_of(parts: [Part], scale: Scale) -> Score {
+  Score { excess: worst_excess(parts, scale), spread: spread_of(parts) }
+}
+
+// The worst part counts first, and then the spread.
+pub spec fn Score.is_as_good_as(self, other: Score) -> Bool {
+  @excess.is_at_most(other.excess)
+    and (not other.excess.is_at_most(@excess) or @spread.is_at_most(other.spread))
+}
+
+pub spec fn Score.ties_with(self, other: Score) -> Bool {
+  @excess.equals(other.excess) and @spread.equals(other.spread)
 }
 
 // The values that are easy to buy or wind, and that behave well in a filter.
@@ -126,12 +142,12 @@ pub fn misfit(kind: Kind, value: Fraction) -> Misfit? {
 // is. `spread` is the largest coil over the smallest, times the same for the capacitors.
 pub data Rating { excess: Fraction, spread: Fraction }
 
-pub spec fn Rating.is_of(self, parts: [Part], scale: Scale) -> Bool {
-  @excess.exact().equals(worst_excess(parts, scale)) and @spread.exact().equals(spread_of(parts))
+pub spec fn Rating.exact(self) -> Score {
+  Score { excess: @excess.exact(), spread: @spread.exact() }
 }
 
 pub fn rate(parts: [Part], scale: Scale) -> Rating {
-  claim result.is_of(parts, scale)
+  claim result.exact().ties_with(score_of(parts, scale))
 
   coils = rate_kind(parts, :coil, scale)
   capacitors = rate_kind(parts, :capacitor, scale)
@@ -227,10 +243,29 @@ pub fn Rating.is_in_range(self) -> Bool {
   not Fraction(1).is_below(@excess)
 }
 
-pub fn Rating.is_better_than(self, other: Rating) -> Bool {
-  if @excess != other.excess {
-    @excess.is_below(other.excess)
-  } else {
-    @spread.is_below(other.spread)
-  }
+// Returns a number below zero if this is the better rating, and zero for a tie.
+pub fn Rating.compare(self, other: Rating) -> Int {
+  claim (result <= 0) == @exact().is_as_good_as(other.exact())
+  claim (result >= 0) == other.exact().is_as_good_as(@exact())
+
+  by_excess = @excess.compare(other.excess)
+  if by_excess != 0 { by_excess } else { @spread.compare(other.spread) }
+}
+
+// The search relies on this to skip ladders.
+pub proof fn more_parts_are_never_better(parts: [Part], added: Part, scale: Scale) {
+  claim score_of(parts, scale).is_as_good_as(score_of(parts + [added], scale))
+
+  longer = parts + [added]
+  prove longer[..longer.size - 1] == parts
+  spread_only_grows(parts, added, :coil)
+  spread_only_grows(parts, added, :capacitor)
+  quotient.multiplying_keeps_order(
+    kind_spread(parts, :coil),
+    kind_spread(parts, :capacitor),
+    kind_spread(longer, :coil),
+    kind_spread(longer, :capacitor),
+  )
+  unfold spread_of(parts)
+  unfold spread_of(longer)
 }

@@ -9,6 +9,8 @@ fn rated(coils: [Str], capacitors: [Str]) -> Rating {
   rate(parts, Scale {})
 }
 
+fn Rating.is_better_than(self, other: Rating) -> Bool { @compare(other) < 0 }
+
 test "the ends of each range are practical" {
   expect rated(["100n", "100m"], ["10p", "10u"]).is_in_range()
   expect rated(["50n"], []).excess == Fraction(2)

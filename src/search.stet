@@ -1,9 +1,11 @@
 // Finds a formula's ladders, the most practical first.
+part proofs/search
+
 import big { Integer }
 import ./circuit { Part }
 import ./division { End }
 import ./ladder { Ladder, Progress, Unfinished }
-import ./rating { Rating }
+import ./rating { Rating, Score }
 import ./reactance { Reactance }
 import ./scale { Scale }
 
@@ -11,11 +13,47 @@ import ./scale { Scale }
 pub type Ends = both | high | low
 
 // `is_low` has the end that each part came from, and settles ties in favor of the high end.
-data Candidate { progress: Progress, rating: Rating, is_low: List<Bool> }
+data Rank { rating: Rating, is_low: List<Bool> }
+data Candidate { progress: Progress, rank: Rank }
 
-fn comes_before(a: Candidate, b: Candidate) -> Bool {
-  if a.rating == b.rating { a.is_low < b.is_low } else { a.rating.is_better_than(b.rating) }
+spec data ExactRank { score: Score, is_low: List<Bool> }
+
+spec fn Rank.exact(self) -> ExactRank { ExactRank { score: @rating.exact(), is_low: @is_low } }
+
+spec fn rank_of(parts: [Part], scale: Scale) -> ExactRank {
+  opaque
+
+  is_low = parts.map(part => division.end_of(part) == :low)
+  ExactRank { score: rating.score_of(parts, scale), is_low }
 }
+
+// It's more practical, or it's just as practical and takes the high end sooner.
+spec fn ExactRank.is_before(self, other: ExactRank) -> Bool {
+  opaque
+
+  not other.score.is_as_good_as(@score)
+    or (@score.is_as_good_as(other.score) and @is_low < other.is_low)
+}
+
+// No ladder is listed after one that it should come before.
+spec fn is_in_order(ladders: [Ladder], scale: Scale) -> Bool {
+  opaque
+
+  every later in 0..ladders.size {
+    every earlier in 0..later {
+      not rank_of(ladders[later].parts, scale).is_before(rank_of(ladders[earlier].parts, scale))
+    }
+  }
+}
+
+fn Rank.is_before(self, other: Rank) -> Bool {
+  claim result == @exact().is_before(other.exact())
+
+  by_rating = @rating.compare(other.rating)
+  if by_rating == 0 { @is_low < other.is_low } else { by_rating < 0 }
+}
+
+fn comes_before(a: Candidate, b: Candidate) -> Bool { a.rank.is_before(b.rank) }
 
 // Returns the best `limit` ladders, or all of them if it's none.
 //
@@ -24,14 +62,28 @@ fn comes_before(a: Candidate, b: Candidate) -> Bool {
 pub fn best_ladders(reactance: Reactance, ends: Ends, scale: Scale, limit: Int?) -> List<Ladder> {
   claim every ladder in result { ladder.formula.value == reactance.formula }
 
-  var found = List<Ladder>(), queue = Heap<Candidate>()
+  // This rests on the test of each finished ladder below. A Heap's own claims need a comparison
+  // that always returns, which isn't known of one that multiplies big numbers.
+  claim is_in_order(result, scale)
+
+  var found = List<Ladder>(), last_rank: Rank? = none, queue = Heap<Candidate>()
   queue.push(candidate(:unfinished(Unfinished(reactance.formula)), scale), comes_before)
   while found.size != limit {
     invariant every each in queue.items() { each.progress.formula() == reactance.formula }
+    invariant every each in queue.items() { each.rank.is_of(each.progress.parts(), scale) }
+    invariant is_in_order(found, scale) and is_last_of(last_rank, found, scale)
 
-    best = queue.pop(comes_before) else break
-    match take best.progress {
-      :finished(ladder) => found.push(ladder)
+    Candidate { progress, rank } = queue.pop(comes_before) else break
+    match take progress {
+      :finished(ladder) => {
+        if last_rank is some(last) and rank.is_before(last) {
+          panic("a ladder was finished out of order")
+        }
+
+        proof listing_keeps_order(found, last_rank, ladder, rank, scale)
+        found.push(ladder)
+        last_rank = rank
+      }
       :unfinished(ladder) => for end in next_ends(ladder.parts, reactance.part_count(), ends) {
         longer = ladder.peeled(end) catch _ { panic("every step of a reactance gives a part") }
         if not ends_with_swapped_pair(longer.parts()) {
@@ -45,9 +97,11 @@ pub fn best_ladders(reactance: Reactance, ends: Ends, scale: Scale, limit: Int?)
 }
 
 fn candidate(take progress: Progress, scale: Scale) -> Candidate {
+  claim result.progress == progress and result.rank.is_of(progress.parts(), scale)
+
   rated = rating.rate(progress.parts(), scale)
   is_low = progress.parts().map(part => division.end_of(part) == :low)
-  Candidate { progress, rating: rated, is_low }
+  Candidate { progress, rank: Rank { rating: rated, is_low } }
 }
 
 fn next_ends(parts: [Part], part_count: Size, ends: Ends) -> List<End> {

@@ -106,7 +106,7 @@ fn check_search(reactance: Reactance, scale: Scale) {
   for rank, ladder in found {
     expect ladder.parts.size == reactance.part_count()
     expect parser.parse(impedance_of(ladder.parts)) == reactance.formula
-    expect rank == 0 or not ratings[rank].is_better_than(ratings[rank - 1])
+    expect rank == 0 or ratings[rank - 1].compare(ratings[rank]) <= 0
     if rank > 0 and ratings[rank] == ratings[rank - 1] {
       expect ends_taken(found[rank - 1]) < ends_taken(ladder)
     }

@@ -44,3 +44,15 @@ proof fn worst_is_at_an_end(kind: Kind, span: Span, value: Quotient, scale: Scal
   unfold scaled_excess(kind, span.smallest, scale)
   unfold scaled_excess(kind, span.largest, scale)
 }
+
+proof fn spread_only_grows(parts: [Part], added: Part, kind: Kind) {
+  claim kind_spread(parts, kind).is_at_most(kind_spread(parts + [added], kind))
+
+  longer = parts + [added]
+  prove longer[..longer.size - 1] == parts
+  if span_of(longer, kind) is some(after) {
+    if span_of(parts, kind) is some(before) {
+      quotient.dividing_keeps_order(before.largest, before.smallest, after.largest, after.smallest)
+    }
+  }
+}
