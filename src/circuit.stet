@@ -54,6 +54,26 @@ pub spec fn folded(parts: [Part], s: Int) -> Quotient {
   folded_onto(parts, far_end(last), s)
 }
 
+// A part and a load that equal the old load can take its place.
+pub proof fn one_more_part(
+  parts: [Part],
+  rest: Quotient,
+  added: Part,
+  load: Quotient,
+  whole: Quotient,
+  s: Int,
+) {
+  require s > 0, added.in_front_of(load, s).gives(rest), folded_onto(parts, rest, s).gives(whole)
+  claim folded_onto(parts + [added], load, s).gives(whole)
+
+  equal_loads(parts, added.in_front_of(load, s), rest, s)
+  quotient.giving_is_transitive(
+    folded_onto(parts + [added], load, s),
+    folded_onto(parts, rest, s),
+    whole,
+  )
+}
+
 // Swapping the load for an equal one changes nothing at the terminals.
 pub proof fn equal_loads(parts: [Part], a: Quotient, b: Quotient, s: Int) {
   require s > 0, a.gives(b)

@@ -25,6 +25,59 @@ pub spec fn Step.load(self, s: Int) -> Quotient {
   }
 }
 
+// The power of s that counts at this end.
+spec fn End.leading_power(self, polynomial: Polynomial) -> Int {
+  match self {
+    :high => polynomial.coefficients.size - 1
+    :low => polynomial.coefficients.find_where(each => each.value() != 0) else -1
+  }
+}
+
+spec fn End.leading_coefficient(self, polynomial: Polynomial) -> Int {
+  if polynomial.coefficients.get(@leading_power(polynomial)) is some(found) {
+    found.value()
+  } else {
+    0
+  }
+}
+
+// At this end, a formula goes like factor * s^slope.
+pub spec fn End.slope_of(self, formula: Formula) -> Int {
+  @leading_power(formula.top) - @leading_power(formula.bottom)
+}
+
+spec fn End.factor_of(self, formula: Formula) -> Quotient {
+  Quotient { top: @leading_coefficient(formula.top), bottom: @leading_coefficient(formula.bottom) }
+}
+
+// At this end, the impedance goes like the part's own, times a sign of 1 or -1.
+pub spec fn End.looks_like(self, impedance: Formula, part: Part, sign: Int) -> Bool {
+  opaque
+
+  factor = @factor_of(impedance)
+  @slope_of(impedance) == (if part.kind == :coil { 1 } else { -1 })
+    and not factor.is_undefined()
+    and factor.gives(quotient.whole(sign).times(part.impedance(1)))
+    and end_of(part) == self
+}
+
+// The step's quotient is the part that the impedance looks like at this end, and putting that part
+// back in front of what's left gives the impedance again.
+pub spec fn Step.divides(self, impedance: Formula, end: End) -> Bool {
+  opaque
+
+  end.looks_like(impedance, @part, 1) and every s: Int {
+    if s > 0 { @part.in_front_of(@load(s), s).gives(impedance.at(s)) }
+  }
+}
+
+pub spec fn Obstacle.is_true_of(self, impedance: Formula, end: End) -> Bool {
+  match self {
+    :wrong_slope(power) => power == end.slope_of(impedance) and power != 1 and power != -1
+    :negative(part) => end.looks_like(impedance, part, -1)
+  }
+}
+
 // Returns the impedance that's still to be built, or none if the ladder is finished.
 pub fn Step.rest(self) -> Formula? {
   claim (result is none) == @remainder.is_zero()
@@ -36,6 +89,8 @@ pub fn Step.rest(self) -> Formula? {
 }
 
 fn End.power(self, polynomial: Polynomial) -> Size {
+  claim result == @leading_power(polynomial)
+
   match self {
     :high => polynomial.highest_power()
     :low => polynomial.lowest_power()
@@ -45,6 +100,7 @@ fn End.power(self, polynomial: Polynomial) -> Size {
 // Returns the power of s that a formula goes like at this end.
 pub fn End.slope(self, formula: Formula) -> Int {
   require not formula.is_zero()
+  claim result == @slope_of(formula)
 
   @power(formula.top) - @power(formula.bottom)
 }
@@ -66,6 +122,7 @@ table placement_of(kind: Kind, end: End) -> Placement {
 // Returns the end that a part was peeled from.
 pub fn end_of(part: Part) -> End {
   claim placement_of(part.kind, result) == part.placement
+  claim (result == :high) == ((part.kind == :coil) == (part.placement == :series))
 
   if placement_of(part.kind, :high) == part.placement { :high } else { :low }
 }
@@ -101,6 +158,9 @@ pub fn term(part: Part) -> Formula {
 
 // Returns the part that the impedance looks like at one end.
 fn leading_part(impedance: Formula, end: End) -> Part {
+  claim if succeeds { end.looks_like(impedance, result, 1) }
+  claim if fails Obstacle(obstacle) { obstacle.is_true_of(impedance, end) }
+
   slope = end.slope(impedance)
   kind = kind_with_slope(slope) else fail Obstacle.wrong_slope(slope)
   top = impedance.top.coefficients[end.power(impedance.top)]
@@ -114,6 +174,8 @@ fn leading_part(impedance: Formula, end: End) -> Part {
 
 pub fn peel(impedance: Formula, end: End) -> Step {
   require not impedance.is_zero()
+  claim if succeeds { result.divides(impedance, end) }
+  claim if fails Obstacle(obstacle) { obstacle.is_true_of(impedance, end) }
 
   // Putting the part back in front of what's left gives the impedance again.
   claim if succeeds {

@@ -14,6 +14,8 @@ table Test      | rule: Str {
 
 // Lists the tests that passed, and then shows the one that failed.
 pub fn refusal(impedance: Formula, reason: Refusal) -> Text {
+  proved require reason.is_true_of(impedance)
+
   (failed, details) = match reason {
     :is_zero => return "An impedance of zero is a plain wire, with no coils or capacitors."
     :has_resistance(top, bottom) => (Test.no_resistance, resistance(top, bottom))

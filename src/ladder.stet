@@ -101,12 +101,15 @@ proof fn still_folds_back(ladder: Unfinished, step: Step, load: Quotient, s: Int
 
   parts = ladder.parts + [step.part]
   circuit.equal_loads(parts, load, step.load(s), s)
-
-  // The new part and its load equal the old rest, so they can take its place.
-  circuit.equal_loads(ladder.parts, step.part.in_front_of(step.load(s), s), ladder.rest.at(s), s)
+  circuit.one_more_part(
+    ladder.parts,
+    ladder.rest.at(s),
+    step.part,
+    step.load(s),
+    ladder.formula.at(s),
+    s,
+  )
   behind = folded_onto(parts, step.load(s), s)
-  before = folded_onto(ladder.parts, ladder.rest.at(s), s)
-  quotient.giving_is_transitive(behind, before, ladder.formula.at(s))
 
   // So the new ladder equals the old one, which equals the formula.
   quotient.giving_is_transitive(folded_onto(parts, load, s), behind, ladder.formula.at(s))

@@ -15,6 +15,10 @@ spec fn sum_of_terms(coefficients: [Integer], s: Int) -> Int {
   sum_of_terms(coefficients[..highest], s) + last.value() * s.power(highest)
 }
 
+pub spec fn Polynomial.has_power(self, power: Int) -> Bool {
+  0 <= power < @coefficients.size and @coefficients[power].value() != 0
+}
+
 pub fn Polynomial.zero() -> Polynomial {
   claim every s: Int { result.at(s) == 0 }
 
@@ -35,12 +39,14 @@ pub fn Polynomial.is_zero(self) -> Bool { @coefficients.is_empty() }
 
 pub fn Polynomial.highest_power(self) -> Size {
   require not @is_zero()
+  claim @has_power(result) and result == @coefficients.size - 1
 
   @coefficients.size - 1
 }
 
 pub fn Polynomial.lowest_power(self) -> Size {
   require not @is_zero()
+  claim @has_power(result) and every power in 0..result { not @has_power(power) }
 
   @coefficients.find_where(each => not each.is_zero()) else panic("the last one isn't zero")
 }

@@ -1,4 +1,5 @@
 // The tests that decide whether coils and capacitors alone can make a formula.
+import ./circuit { folded_onto }
 import ./division { End, Obstacle, Step }
 import ./formula { Formula }
 import ./polynomial { Polynomial }
@@ -7,6 +8,7 @@ import ./polynomial { Polynomial }
 // positive part, and leaves another such impedance.
 pub type Reactance { pub readonly formula: Formula }
   claim not @formula.is_zero()
+  claim is_odd(@formula) and passes(@formula, :high) and passes(@formula, :low)
 
 // Which powers of s a polynomial has.
 pub type Powers = even | odd | mixed
@@ -18,9 +20,82 @@ pub type Refusal =
   | wrong_slope(end: End, power: Int)
   | division_failed(done: List<Step>, rest: Formula, obstacle: Obstacle)
 
+// One of the powers below `end` is there, and leaves this remainder when it's halved.
+spec fn has_parity(polynomial: Polynomial, remainder: Int, end: Int) -> Bool {
+  any power in 0..end { power % 2 == remainder and polynomial.has_power(power) }
+}
+
+spec fn Powers.describes(self, polynomial: Polynomial) -> Bool {
+  has_even = has_parity(polynomial, 0, polynomial.coefficients.size)
+  has_odd = has_parity(polynomial, 1, polynomial.coefficients.size)
+  match self {
+    :even => not has_odd
+    :odd => has_odd and not has_even
+    :mixed => has_even and has_odd
+  }
+}
+
+// One of the top and bottom has only even powers of s, and the other only odd.
+spec fn is_odd(formula: Formula) -> Bool {
+  (Powers.even.describes(formula.top) and Powers.odd.describes(formula.bottom))
+    or (Powers.odd.describes(formula.top) and Powers.even.describes(formula.bottom))
+}
+
+// At this end, it goes like s or 1/s.
+spec fn passes(formula: Formula, end: End) -> Bool {
+  end.slope_of(formula) == 1 or end.slope_of(formula) == -1
+}
+
+// What's still to be built after these steps.
+spec fn left_after(formula: Formula, done: [Step]) -> Formula? {
+  last = done.last() else return formula
+  last.rest()
+}
+
+// Each step divides what the one before it left, starting from the formula.
+spec fn are_divisions(formula: Formula, done: [Step]) -> Bool {
+  opaque
+
+  every index in 0..done.size {
+    left_after(formula, done[..index]) is some(impedance) and done[index].divides(impedance, :high)
+  }
+}
+
+// The steps lead from the formula to `rest`, and their parts, with `rest` behind them, fold back
+// to the formula.
+spec fn leads_to(formula: Formula, done: [Step], rest: Formula) -> Bool {
+  opaque
+
+  are_divisions(formula, done) and left_after(formula, done) == some(rest) and every s: Int {
+    if s > 0 {
+      folded_onto(done.map(step => step.part), rest.at(s), s).gives(formula.at(s))
+    }
+  }
+}
+
+// The formula fails the named test, in the way that's given, and passes those before it.
+pub spec fn Refusal.is_true_of(self, formula: Formula) -> Bool {
+  if formula.is_zero() { return self is :is_zero }
+  match self {
+    :is_zero => false
+    :has_resistance(top, bottom) =>
+      not is_odd(formula) and top.describes(formula.top) and bottom.describes(formula.bottom)
+    :wrong_slope(end, power) => is_odd(formula)
+      and (end == :high or passes(formula, :high))
+      and not passes(formula, end)
+      and power == end.slope_of(formula)
+    :division_failed(done, rest, obstacle) => is_odd(formula)
+      and passes(formula, :high)
+      and passes(formula, :low)
+      and leads_to(formula, done, rest)
+      and obstacle.is_true_of(rest, :high)
+  }
+}
+
 // Fails with a Refusal. The formula has to be in lowest terms.
 pub fn Reactance.new(formula: Formula) -> Reactance {
   claim if succeeds { result.formula == formula }
+  claim if fails Refusal(reason) { reason.is_true_of(formula) }
 
   if formula.is_zero() { fail Refusal.is_zero }
   (top, bottom) = (powers_in(formula.top), powers_in(formula.bottom))
@@ -35,8 +110,14 @@ pub fn Reactance.new(formula: Formula) -> Reactance {
 }
 
 fn powers_in(polynomial: Polynomial) -> Powers {
+  claim result.describes(polynomial)
+
   var has_even = false, has_odd = false
   for power, coefficient in polynomial.coefficients {
+    invariant has_even == has_parity(polynomial, 0, power)
+    invariant has_odd == has_parity(polynomial, 1, power)
+
+    prove polynomial.has_power(power) == not coefficient.is_zero()
     if coefficient.is_zero() { continue }
     if power % 2 == 0 { has_even = true } else { has_odd = true }
   }
@@ -53,13 +134,23 @@ table is_lossless(top: Powers, bottom: Powers) -> Bool {
 
 // One end is enough: if any ladder exists, so does this one.
 fn divide_to_the_end(formula: Formula) {
+  claim if fails Refusal(reason) {
+    reason is :division_failed(done, rest, obstacle)
+      and leads_to(formula, done, rest)
+      and obstacle.is_true_of(rest, :high)
+  }
+
   var done = List<Step>(), rest = formula
   loop {
+    invariant leads_to(formula, done, rest)
+
     step = division.peel(rest, :high) catch obstacle {
       fail Refusal.division_failed(done, rest, obstacle)
     }
 
-    rest = step.rest() else return
+    next = step.rest() else return
+    proof one_more_step(formula, done, rest, step, next)
+    rest = next
     done.push(step)
   }
 }
@@ -67,4 +158,27 @@ fn divide_to_the_end(formula: Formula) {
 // The number of parts in each of its ladders.
 pub fn Reactance.part_count(self) -> Size {
   max(@formula.top.highest_power(), @formula.bottom.highest_power())
+}
+
+proof fn one_more_step(formula: Formula, done: [Step], rest: Formula, step: Step, next: Formula) {
+  require leads_to(formula, done, rest), step.divides(rest, :high), step.rest() == some(next)
+  claim leads_to(formula, done + [step], next)
+
+  longer = done + [step]
+  parts = done.map(each => each.part)
+  unfold leads_to(formula, done, rest)
+  prove are_divisions(formula, longer) by {
+    unfold are_divisions(formula, done)
+    prove every index in 0..=done.size { longer[..index] == done[..index] }
+  }
+
+  prove longer.map(each => each.part) == parts + [step.part]
+  unfold step.divides(rest, :high)
+  prove every s: Int {
+    if s > 0 {
+      folded_onto(parts + [step.part], next.at(s), s).gives(formula.at(s))
+    }
+  } by {
+    circuit.one_more_part(parts, rest.at(s), step.part, next.at(s), formula.at(s), s)
+  }
 }

@@ -105,6 +105,8 @@ fn check_search(reactance: Reactance, scale: Scale) {
   ratings = found.map(each => rating.rate(each.parts, scale))
   for rank, ladder in found {
     expect ladder.parts.size == reactance.part_count()
+    steps = ladder.steps()
+    expect steps.map(step => step.part) == ladder.parts and steps[steps.size - 1].rest() is none
     expect parser.parse(impedance_of(ladder.parts)) == reactance.formula
     expect rank == 0 or ratings[rank - 1].compare(ratings[rank]) <= 0
     if rank > 0 and ratings[rank] == ratings[rank - 1] {
