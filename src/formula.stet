@@ -11,8 +11,11 @@ pub spec fn Formula.at(self, s: Int) -> Quotient {
   Quotient { top: @top.at(s), bottom: @bottom.at(s) }
 }
 
-// Returns coefficient * s^power.
 pub fn Formula.term(coefficient: Integer, power: Size = 0) -> Formula {
+  claim every s: Int {
+    result.at(s) == quotient.whole(coefficient.value() * s.power(power))
+  }
+
   Formula {
     top: Polynomial.term(coefficient, power),
     bottom: Polynomial.term(Integer.from_int(1), 0),
@@ -50,8 +53,17 @@ pub fn Formula.inverse(self) -> Formula {
 }
 
 pub fn Formula.power(self, exponent: Size) -> Formula {
+  claim every s: Int { result.at(s) == @at(s).power(exponent) }
+
   if exponent == 0 { return Formula.term(Integer.from_int(1)) }
   half = @power(exponent / 2)
+  prove every s: Int {
+    half.at(s).times(half.at(s)) == @at(s).power(2 * (exponent / 2))
+  } by {
+    power_of_sum(@top.at(s), exponent / 2, exponent / 2)
+    power_of_sum(@bottom.at(s), exponent / 2, exponent / 2)
+  }
+
   if exponent % 2 == 0 { half.times(half) } else { half.times(half).times(self) }
 }
 

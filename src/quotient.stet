@@ -28,6 +28,11 @@ pub spec fn Quotient.over(self, other: Quotient) -> Quotient { @times(other.inve
 pub spec fn Quotient.negated(self) -> Quotient { Quotient { top: -@top, bottom: @bottom } }
 pub spec fn Quotient.inverse(self) -> Quotient { Quotient { top: @bottom, bottom: @top } }
 
+pub spec fn Quotient.power(self, exponent: Int) -> Quotient {
+  raised = Quotient { top: @top.power(exponent.abs()), bottom: @bottom.power(exponent.abs()) }
+  if exponent < 0 { raised.inverse() } else { raised }
+}
+
 pub spec fn power_of_ten(exponent: Int) -> Quotient {
   if exponent < 0 {
     Quotient { top: 1, bottom: big.power(10, -exponent) }
