@@ -7,11 +7,13 @@
 //     atom    = number | "s" | "(" sum ")"
 //
 // A group that isn't a divisor may begin with a fraction, as in `3/4 s`.
-import big { Integer }
+import big { Integer, Nat }
 import scan { Scanner }
 import system
 import ./formula { Formula }
 import ./fraction { Fraction }
+import ./grammar
+import ./quotient { Quotient }
 
 // `offset` is where the mistake is, in bytes.
 pub data SyntaxError { message: Text, offset: Size }
@@ -32,6 +34,10 @@ pub fn parse(text: Str) -> Formula {
 
 // Reads a text that's just one number, and returns none unless that's above zero.
 pub fn parse_positive(text: Str) -> Fraction? {
+  claim if result is some(value) {
+    grammar.number(text) is some(read) and read.rest.is_empty() and value.exact().equals(read.value)
+  }
+
   var input = scan.new(text)
   (top, bottom) = parse_number(edit input) catch SyntaxError { .. } { return none }
   if input.is_at_end() { Fraction.of(top, bottom) } else { none }
@@ -128,20 +134,38 @@ fn parse_atom(edit input: Scanner) -> Formula {
 
 // Reads a number such as 12, 0.25 or 4.7e-6 exactly, as a top and a bottom.
 fn parse_number(edit input: Scanner) -> (Integer, Integer) {
-  whole = input.eat_while(digits)
-  decimals = if input.eat(".") { input.eat_while(digits) } else { "" }
-  top = Integer.parse_decimal("{whole}{decimals}", system.no_limit)
-    else fail error(input, "expected a digit")
-  bottom = power_of_ten(decimals.size)
+  claim if succeeds { has_read(grammar.number(old input.rest), result, input) }
+
+  (top, bottom) = parse_decimal(edit input)
   if not input.eat("e") and not input.eat("E") { return (top, bottom) }
   is_negative = not input.eat("+") and input.eat("-")
   scale = power_of_ten(parse_exponent(edit input))
   if is_negative { (top, bottom.mul(scale)) } else { (top.mul(scale), bottom) }
 }
 
+fn parse_decimal(edit input: Scanner) -> (Integer, Integer) {
+  claim if succeeds { has_read(grammar.decimal(old input.rest), result, input) }
+
+  whole = input.eat_while(digits)
+  decimals = if input.eat(".") { input.eat_while(digits) } else { "" }
+  top = Nat.parse_decimal("{whole}{decimals}", system.no_limit)
+    else fail error(input, "expected a digit")
+  (top.to_integer(), power_of_ten(decimals.size))
+}
+
+spec fn has_read(number: grammar.Number?, found: (Integer, Integer), input: Scanner) -> Bool {
+  number is some(read)
+    and read.rest == input.rest
+    and read.value == Quotient { top: found.0.value(), bottom: found.1.value() }
+}
+
 fn power_of_ten(exponent: Size) -> Integer { Integer.from_int(10).pow(exponent) }
 
 fn parse_exponent(edit input: Scanner) -> Size {
+  claim if succeeds {
+    grammar.whole(old input.rest) is some(read) and read.value == result and read.rest == input.rest
+  }
+
   offset = input.offset()
   written = input.eat_while(digits)
   if written.is_empty() or input.peek_byte() == '.' {
