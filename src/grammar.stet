@@ -5,6 +5,7 @@ import big
 import ./quotient { Quotient }
 
 const digits = ascii_set("0123456789")
+const blanks = ascii_set_where(byte => byte.is_space())
 
 // The digits that a text begins with, which may be none.
 spec fn leading_digits(text: [u8]) -> [u8] { text[..text.skip(0, digits)] }
@@ -49,4 +50,197 @@ pub spec fn number(text: [u8]) -> Number? {
   scale =
     quotient.power_of_ten(if signed.starts_with("-") { -exponent.value } else { exponent.value })
   Number { value: first.value.times(scale), rest: exponent.rest }
+}
+
+// A formula, with the structure that it was written with.
+pub spec type Expression =
+  | variable
+  | constant(Quotient)
+  | negated(Expression)
+  | plus(Expression, Expression)
+  | minus(Expression, Expression)
+  | times(Expression, Expression)
+  | over(Expression, Expression)
+  | raised(Expression, Int)
+
+// What it comes to for one value of s.
+pub spec fn Expression.at(self, s: Int) -> Quotient {
+  match self {
+    :variable => quotient.whole(s)
+    :constant(value) => value
+    :negated(inner) => inner.at(s).negated()
+    :plus(left, right) => left.at(s).plus(right.at(s))
+    :minus(left, right) => left.at(s).plus(right.at(s).negated())
+    :times(left, right) => left.at(s).times(right.at(s))
+    :over(left, right) => left.at(s).over(right.at(s))
+    :raised(base, exponent) => base.at(s).power(exponent)
+  }
+}
+
+// From here on, each rule is given a text with no blanks in front, and leaves the rest that way.
+pub spec data Reading { expression: Expression, rest: [u8] }
+
+pub spec fn trimmed(text: [u8]) -> [u8] {
+  opaque
+
+  claim result.size <= text.size
+
+  text[text.skip(0, blanks)..]
+}
+
+pub spec fn after_token(text: [u8], token: [u8]) -> [u8]? {
+  opaque
+
+  claim if result is some(rest) { rest.size <= text.size - token.size }
+
+  if text.starts_with(token) { trimmed(text[token.size..]) } else { none }
+}
+
+pub spec fn starts_with_number(text: [u8]) -> Bool { text.first() is some('0'..='9' | '.') }
+
+pub spec data Sign { is_negative: Bool, rest: [u8] }
+
+// ["+" | "-"]
+pub spec fn sign(text: [u8]) -> Sign {
+  opaque
+
+  claim result.rest.size <= text.size
+
+  if after_token(text, "+") is some(rest) { return Sign { is_negative: false, rest } }
+  if after_token(text, "-") is some(rest) { return Sign { is_negative: true, rest } }
+  Sign { is_negative: false, rest: text }
+}
+
+// formula = [("Z(s)" | "Z") "="] sum, and that has to be the whole text.
+pub spec fn formula(text: [u8]) -> Expression? {
+  opaque
+
+  start = trimmed(text)
+  named = after_token(start, "Z(s)") else after_token(start, "Z")
+  read = try sum(if named is some(rest) { try after_token(rest, "=") } else { start })
+  if read.rest.is_empty() { read.expression } else { none }
+}
+
+// sum = product { ("+" | "-") product }
+pub spec fn sum(text: [u8]) -> Reading? {
+  decreases (text.size, 5)
+  claim if result is some(read) { read.rest.size <= text.size }
+
+  first = try product(text)
+  more_terms(first.expression, first.rest)
+}
+
+pub spec fn more_terms(left: Expression, text: [u8]) -> Reading? {
+  decreases (text.size, 0)
+  claim if result is some(read) { read.rest.size <= text.size }
+
+  if after_token(text, "+") is some(rest) {
+    right = try product(rest)
+    return more_terms(:plus(left, right.expression), right.rest)
+  }
+
+  if after_token(text, "-") is some(rest) {
+    right = try product(rest)
+    return more_terms(:minus(left, right.expression), right.rest)
+  }
+
+  Reading { expression: left, rest: text }
+}
+
+// product = ["+" | "-"] group { "*" group | "/" divisor }
+pub spec fn product(text: [u8]) -> Reading? {
+  decreases (text.size, 4)
+  claim if result is some(read) { read.rest.size <= text.size }
+
+  signed = sign(text)
+  first = try group(signed.rest)
+  all = try more_groups(first.expression, first.rest)
+  if signed.is_negative { Reading { ..all, expression: :negated(all.expression) } } else { all }
+}
+
+pub spec fn more_groups(left: Expression, text: [u8]) -> Reading? {
+  decreases (text.size, 0)
+  claim if result is some(read) { read.rest.size <= text.size }
+
+  if after_token(text, "*") is some(rest) {
+    right = try group(rest)
+    return more_groups(:times(left, right.expression), right.rest)
+  }
+
+  if after_token(text, "/") is some(rest) {
+    right = try divisor(rest)
+    return more_groups(:over(left, right.expression), right.rest)
+  }
+
+  Reading { expression: left, rest: text }
+}
+
+// divisor = power { power }, so that 1/s(s + 1) divides by both.
+pub spec fn divisor(text: [u8]) -> Reading? {
+  decreases (text.size, 3)
+  claim if result is some(read) { read.rest.size <= text.size }
+
+  first = try power(text)
+  more_factors(first.expression, first.rest)
+}
+
+// group = (power | power "/" power) { power }
+//
+// The second form is a coefficient, as in 3/4 s, and is taken if both sides begin with a number.
+pub spec fn group(text: [u8]) -> Reading? {
+  decreases (text.size, 3)
+  claim if result is some(read) { read.rest.size <= text.size }
+
+  first = try power(text)
+  if starts_with_number(text)
+      and after_token(first.rest, "/") is some(rest)
+      and starts_with_number(rest) {
+    below = try power(rest)
+    return more_factors(:over(first.expression, below.expression), below.rest)
+  }
+
+  more_factors(first.expression, first.rest)
+}
+
+// Factors side by side, of which only the first can be a number.
+pub spec fn more_factors(left: Expression, text: [u8]) -> Reading? {
+  decreases (text.size, 2)
+  claim if result is some(read) { read.rest.size <= text.size }
+
+  if text.first() is not some('s' | '(') { return Reading { expression: left, rest: text } }
+  right = try power(text)
+  more_factors(:times(left, right.expression), right.rest)
+}
+
+// power = atom ["^" ["+" | "-"] digits]
+pub spec fn power(text: [u8]) -> Reading? {
+  decreases (text.size, 1)
+  claim if result is some(read) { read.rest.size < text.size }
+
+  base = try atom(text)
+  after_caret = after_token(base.rest, "^") else return base
+  signed = sign(after_caret)
+  exponent = try whole(signed.rest)
+  Reading {
+    expression: :raised(
+      base.expression,
+      if signed.is_negative { -exponent.value } else { exponent.value },
+    ),
+    rest: trimmed(exponent.rest),
+  }
+}
+
+// atom = "s" | "(" sum ")" | number
+pub spec fn atom(text: [u8]) -> Reading? {
+  decreases (text.size, 0)
+  claim if result is some(read) { read.rest.size < text.size }
+
+  if after_token(text, "s") is some(rest) { return Reading { expression: :variable, rest } }
+  if after_token(text, "(") is some(rest) {
+    inner = try sum(rest)
+    return Reading { ..inner, rest: try after_token(inner.rest, ")") }
+  }
+
+  read = try number(text)
+  Reading { expression: :constant(read.value), rest: trimmed(read.rest) }
 }

@@ -1,35 +1,60 @@
-// Reads a formula as it's written in a textbook.
-//
-//     sum     = product { ("+" | "-") product }
-//     product = ["+" | "-"] group { ("*" | "/") group }
-//     group   = power { power }      factors side by side, so that 1/s(s+1) divides by both
-//     power   = atom ["^" ["-"] digits]
-//     atom    = number | "s" | "(" sum ")"
-//
-// A group that isn't a divisor may begin with a fraction, as in `3/4 s`.
+// Reads a formula as it's written in a textbook. grammar.stet has the rules, and the claims here
+// say that whatever is accepted has the value that they give it. More is refused than they rule
+// out: a division by zero, an ambiguous `1/2s`, and nesting or an exponent that's too large.
 import big { Integer, Nat }
 import scan { Scanner }
 import system
 import ./formula { Formula }
 import ./fraction { Fraction }
-import ./grammar
+import ./grammar { Expression, Reading }
 import ./quotient { Quotient }
 
 // `offset` is where the mistake is, in bytes.
 pub data SyntaxError { message: Text, offset: Size }
 
 const digits = ascii_set("0123456789")
+const blanks = ascii_set_where(byte => byte.is_space())
+
+// The text from the next token on.
+spec fn upcoming(input: Scanner) -> [u8] { grammar.trimmed(input.rest) }
+
+// Before anything is canceled, the two have the very same top and bottom at every s.
+spec fn matches(expression: Expression, found: Formula) -> Bool {
+  every s: Int { found.at(s) == expression.at(s) }
+}
+
+// Where there's no reading, the code that comes next fails, so any answer will do.
+spec fn expression_of(reading: Reading?) -> Expression { reading?.expression else :variable }
+
+spec fn has_parsed(reading: Reading?, found: Formula, input: Scanner) -> Bool {
+  reading is some(read) and matches(read.expression, found) and read.rest == upcoming(input)
+}
 
 // Returns the formula in lowest terms. It may begin with "Z =" or "Z(s) =".
 pub fn parse(text: Str) -> Formula {
+  // A text is only accepted if it's a formula, and the result has that formula's value.
+  claim if succeeds {
+    grammar.formula(text) is some(entered) and every s: Int { result.at(s).gives(entered.at(s)) }
+  }
+
+  parse_as_written(text).in_lowest_terms()
+}
+
+// A Formula's bottom isn't zero, so this also shows that what was entered is only 0/0 at a few
+// values of s, where `gives` says nothing.
+fn parse_as_written(text: Str) -> Formula {
+  claim if succeeds {
+    grammar.formula(text) is some(entered) and matches(entered, result)
+  }
+
   var input = scan.new(text)
-  if input.eat_token("Z(s)") or input.eat_token("Z") { expect_token(edit input, "=") }
+  if eat_token(edit input, "Z(s)") or eat_token(edit input, "Z") { expect_token(edit input, "=") }
   sum = parse_sum(edit input) catch TooDeep {} {
     fail error(input, "the parentheses are nested too deeply")
   }
 
-  if input.skip_to_token() is not none { fail error(input, "expected +, -, * or /") }
-  sum.in_lowest_terms()
+  if skip_to_token(edit input) is not none { fail error(input, "expected +, -, * or /") }
+  sum
 }
 
 // Reads a text that's just one number, and returns none unless that's above zero.
@@ -45,12 +70,19 @@ pub fn parse_positive(text: Str) -> Fraction? {
 
 fn parse_sum(edit input: Scanner) -> Formula {
   max_depth 2000  // Much deeper would overflow the stack.
+  claim if succeeds { has_parsed(grammar.sum(upcoming(old input)), result, input) }
 
+  spec whole = grammar.sum(upcoming(input))
+  spec var written = expression_of(grammar.product(upcoming(input)))
   var sum = parse_product(edit input)
   loop {
-    if input.eat_token("+") {
+    invariant matches(written, sum) and whole == grammar.more_terms(written, upcoming(input))
+
+    if eat_token(edit input, "+") {
+      spec written = :plus(written, expression_of(grammar.product(upcoming(input))))
       sum = sum.plus(parse_product(edit input))
-    } else if input.eat_token("-") {
+    } else if eat_token(edit input, "-") {
+      spec written = :minus(written, expression_of(grammar.product(upcoming(input))))
       sum = sum.plus(parse_product(edit input).negated())
     } else {
       return sum
@@ -59,32 +91,58 @@ fn parse_sum(edit input: Scanner) -> Formula {
 }
 
 fn parse_product(edit input: Scanner) -> Formula {
+  claim if succeeds {
+    has_parsed(grammar.product(upcoming(old input)), result, input)
+  }
+
   is_negative = eat_sign(edit input)
+  spec opening = grammar.group(upcoming(input))
   var product = parse_group(edit input)
+  spec var written = expression_of(opening)
+  spec whole = grammar.more_groups(written, upcoming(input))
   loop {
-    if input.eat_token("*") {
+    invariant matches(written, product) and whole == grammar.more_groups(written, upcoming(input))
+
+    if eat_token(edit input, "*") {
+      spec written = :times(written, expression_of(grammar.group(upcoming(input))))
       product = product.times(parse_group(edit input))
-    } else if input.eat_token("/") {
+    } else if eat_token(edit input, "/") {
       start = token_start(edit input)
-      first = parse_power(edit input)
-      product = product.times(inverse(parse_factors_after(edit input, first), start))
+      spec written = :over(written, expression_of(grammar.divisor(upcoming(input))))
+      product = product.times(inverse(parse_divisor(edit input), start))
     } else {
       return if is_negative { product.negated() } else { product }
     }
   }
 }
 
+fn parse_divisor(edit input: Scanner) -> Formula {
+  claim if succeeds {
+    has_parsed(grammar.divisor(upcoming(old input)), result, input)
+  }
+
+  spec written = expression_of(grammar.power(upcoming(input)))
+  first = parse_power(edit input)
+  parse_factors_after(edit input, first, proof_only(written))
+}
+
 fn parse_group(edit input: Scanner) -> Formula {
+  claim if succeeds {
+    has_parsed(grammar.group(upcoming(old input)), result, input)
+  }
+
   start = token_start(edit input)
   is_number = is_at_number(input)
+  spec above = expression_of(grammar.power(upcoming(input)))
   first = parse_power(edit input)
   var ahead = copy input
-  if not (is_number and ahead.eat_token("/") and is_at_number(ahead)) {
-    return parse_factors_after(edit input, first)
+  if not (is_number and eat_token(edit ahead, "/") and is_at_number(ahead)) {
+    return parse_factors_after(edit input, first, proof_only(above))
   }
 
   input = ahead
   divisor_start = token_start(edit input)
+  spec below = expression_of(grammar.power(upcoming(input)))
   coefficient = first.times(inverse(parse_power(edit input), divisor_start))
   written = input.text_since(start)
   if input.peek_byte() is some('s' | '(') and written == written.trim() {
@@ -96,13 +154,27 @@ fn parse_group(edit input: Scanner) -> Formula {
     }
   }
 
-  parse_factors_after(edit input, coefficient)
+  parse_factors_after(edit input, coefficient, proof_only(:over(above, below)))
 }
 
 // A number can't follow another factor, since `s2` and `1 1/2` probably aren't meant as products.
-fn parse_factors_after(edit input: Scanner, take first: Formula) -> Formula {
+fn parse_factors_after(
+  edit input: Scanner,
+  take first: Formula,
+  first_written: ProofOnly<Expression>,
+) -> Formula {
+  proved require matches(first_written, first)
+  claim if succeeds {
+    has_parsed(grammar.more_factors(first_written, upcoming(old input)), result, input)
+  }
+
+  spec whole = grammar.more_factors(first_written, upcoming(input))
+  spec var written: Expression = first_written
   var product = first
-  while input.skip_to_token() is some('s' | '(') {
+  while skip_to_token(edit input) is some('s' | '(') {
+    invariant matches(written, product) and whole == grammar.more_factors(written, upcoming(input))
+
+    spec written = :times(written, expression_of(grammar.power(upcoming(input))))
     product = product.times(parse_power(edit input))
   }
 
@@ -110,18 +182,24 @@ fn parse_factors_after(edit input: Scanner, take first: Formula) -> Formula {
 }
 
 fn parse_power(edit input: Scanner) -> Formula {
+  claim if succeeds {
+    has_parsed(grammar.power(upcoming(old input)), result, input)
+  }
+
   start = token_start(edit input)
   base = parse_atom(edit input)
-  if not input.eat_token("^") { return base }
+  if not eat_token(edit input, "^") { return base }
   is_negative = eat_sign(edit input)
-  _ = input.skip_to_token()
+  _ = skip_to_token(edit input)
   raised = base.power(parse_exponent(edit input))
   if is_negative { inverse(raised, start) } else { raised }
 }
 
 fn parse_atom(edit input: Scanner) -> Formula {
-  if input.eat_token("s") { return Formula.term(Integer.from_int(1), 1) }
-  if input.eat_token("(") {
+  claim if succeeds { has_parsed(grammar.atom(upcoming(old input)), result, input) }
+
+  if eat_token(edit input, "s") { return Formula.term(Integer.from_int(1), 1) }
+  if eat_token(edit input, "(") {
     sum = parse_sum(edit input)
     expect_token(edit input, ")")
     return sum
@@ -182,17 +260,42 @@ fn inverse(divisor: Formula, offset: Size) -> Formula {
 }
 
 // Returns true if there was a minus sign.
-fn eat_sign(edit input: Scanner) -> Bool { not input.eat_token("+") and input.eat_token("-") }
+fn eat_sign(edit input: Scanner) -> Bool {
+  claim grammar.sign(upcoming(old input))
+    == grammar.Sign { is_negative: result, rest: upcoming(input) }
 
-fn is_at_number(take input: Scanner) -> Bool { input.skip_to_token() is some('0'..='9' | '.') }
+  not eat_token(edit input, "+") and eat_token(edit input, "-")
+}
+
+// The Scanner has these two as methods, but they also skip comments, and a claim can't say that
+// there are none.
+fn skip_to_token(edit input: Scanner) -> u8? {
+  claim input.rest == upcoming(old input) and upcoming(input) == input.rest
+  claim result == upcoming(input).first()
+
+  input.skip_while(blanks)
+  input.peek_byte()
+}
+
+fn eat_token(edit input: Scanner, token: Str) -> Bool {
+  claim match grammar.after_token(upcoming(old input), token) {
+    some(rest) => result and upcoming(input) == rest
+    none => not result and input.rest == upcoming(old input) and upcoming(input) == input.rest
+  }
+
+  _ = skip_to_token(edit input)
+  input.eat(token)
+}
+
+fn is_at_number(take input: Scanner) -> Bool { skip_to_token(edit input) is some('0'..='9' | '.') }
 
 fn token_start(edit input: Scanner) -> Size {
-  _ = input.skip_to_token()
+  _ = skip_to_token(edit input)
   input.offset()
 }
 
 fn expect_token(edit input: Scanner, token: Str) {
-  if not input.eat_token(token) { fail error(input, "expected {token}") }
+  if not eat_token(edit input, token) { fail error(input, "expected {token}") }
 }
 
 fn error(input: Scanner, message: Str) -> SyntaxError {
