@@ -3,9 +3,14 @@ import big { Integer }
 import cli
 import io
 import printf
+import ./circuit { folded }
 import ./explain
+import ./formula { Formula }
 import ./fraction { Fraction }
+import ./grammar
+import ./ladder { Ladder }
 import ./parser { SyntaxError }
+import ./quotient
 import ./reactance { Reactance }
 import ./report
 import ./scale { Scale }
@@ -29,6 +34,46 @@ Options is cli.Cli {
 }
 
 type Count = Int where it >= 1
+
+// Every ladder that's shown folds back to the formula on the command line.
+claim before report.describe(_, shown, _, _) {
+  any cli.read<Options>(_, _, _, _, _) returned options {
+    folds_back_to(options.formula.text(), shown)
+  }
+}
+
+// A refusal is about that formula too.
+claim before explain.refusal(impedance, reason) {
+  reason.is_true_of(impedance) and any cli.read<Options>(_, _, _, _, _) returned options {
+    has_value_of(options.formula.text(), impedance)
+  }
+}
+
+spec fn has_value_of(written: [u8], impedance: Formula) -> Bool {
+  grammar.formula(written) is some(entered)
+    and every s: Int { impedance.at(s).gives(entered.at(s)) }
+}
+
+spec fn folds_back_to(written: [u8], shown: Ladder) -> Bool {
+  opaque
+
+  grammar.formula(written) is some(entered) and every s: Int {
+    if s > 0 { folded(shown.parts, s).gives(entered.at(s)) }
+  }
+}
+
+proof fn folding_reaches_the_text(written: [u8], shown: Ladder) {
+  about folds_back_to(written, shown)
+  claim if has_value_of(written, shown.formula.value) { folds_back_to(written, shown) }
+
+  if has_value_of(written, shown.formula.value) and grammar.formula(written) is some(entered) {
+    prove every s: Int {
+      if s > 0 { folded(shown.parts, s).gives(entered.at(s)) }
+    } by {
+      quotient.giving_is_transitive(folded(shown.parts, s), shown.formula.at(s), entered.at(s))
+    }
+  }
+}
 
 const cannot_be_built: u8 = 1
 const bad_input: u8 = 2
