@@ -75,3 +75,158 @@ test "any text is refused, or is read as a formula that reads back the same" (to
 
   expect parse("{parsed}") == parsed
 }
+
+test "every spelling of a touching fraction is refused, and a space settles it" {
+  text = "{each("", "s + ", "-", "2 * ")}{each("1/2", "1 / 2", "0.5/.25", "1/2e3", "2^2/3^2")}"
+  factor = each("s", "(s)")
+  expect mistake("{text}{factor}").contains("this could multiply or divide")
+  expect parse("{text}{each(" ", "\t", "\n")}{factor}") == parse("{text} * s")
+}
+
+// The claims say what an accepted text means. The tests from here on show that a formula is
+// accepted, and check the grammar itself against trees that are written out by the usual rules.
+type Hundredths = Int where 0 <= it <= 1200
+type Exponent = Int where -2 <= it <= 3
+type Operator = plus | minus | times | over | beside
+
+type Tree =
+  | variable
+  | number(Hundredths)
+  | negated(Tree)
+  | raised(Tree, Exponent)
+  | joined(Tree, Operator, Tree)
+
+// Each move changes a stack of trees, which keeps a tree's size in proportion to their number.
+type Move = variable | number(Hundredths) | negate | raise(Exponent) | join(Operator)
+
+fn tree_of(moves: [Move]) -> Tree {
+  var stack = List<Tree>(), powers = 0
+  for move in moves.first_items(14) {
+    match move {
+      :variable => stack.push(:variable)
+      :number(hundredths) => stack.push(:number(hundredths))
+      :negate => stack.push(:negated(stack.pop() else :variable))
+      :raise(exponent) => if powers < 3 {
+        powers += 1
+        stack.push(:raised(stack.pop() else :variable, exponent))
+      }
+      :join(operator) => {
+        right = stack.pop() else :variable
+        stack.push(:joined(stack.pop() else :number(300), operator, right))
+      }
+    }
+  }
+
+  var tree = stack.pop() else :variable
+  while stack.pop() is some(left) { tree = :joined(left, :plus, tree) }
+  tree
+}
+
+// From the loosest to the tightest.
+type Level = sum | signed | product | factors | power | atom
+
+// Writes a tree with just the parentheses that it needs, to stand where this level is expected.
+fn Tree.written(self, expected: Level, gap: Str) -> Text {
+  (level, text): (Level, Text) = match self {
+    :variable => (:atom, "s")
+    :number(hundredths) => (:atom, "{hundredths / 100}.{(hundredths % 100).zero_pad(2)}")
+    :negated(inner) => (:signed, "-{gap}{inner.written(:product, gap)}")
+    :raised(base, exponent) => (:power, "{base.written(:atom, gap)}{gap}^{gap}{exponent}")
+    :joined(left, operator, right) => {
+      (own, sign, right_level): (Level, Str, Level) = match operator {
+        :plus => (:sum, "+", :signed)
+        :minus => (:sum, "-", :signed)
+        :times => (:product, "*", :factors)
+        :over => (:product, "/", :factors)
+        :beside => (:factors, "", :power)
+      }
+
+      before = left.written(own, gap)
+      var after = right.written(right_level, gap)
+
+      // A number can't follow a factor, and 1/2 s would be half of s.
+      is_product = right is :joined(_, :beside, _)
+      if after.bytes[0].is_digit() and (operator == :beside or (operator == :over and is_product)) {
+        after = "({after})"
+      }
+
+      (own, "{before}{gap}{sign}{gap}{after}")
+    }
+  }
+
+  if Int(level) < Int(expected) { "({gap}{text}{gap})" } else { text }
+}
+
+data Ratio { top: Integer, bottom: Integer }
+
+// Returns none if it divides by zero at this s.
+fn Tree.value(self, s: Int) -> Ratio? {
+  ratio = match self {
+    :variable => Ratio { top: Integer.from_int(s), bottom: Integer.from_int(1) }
+    :number(hundredths) => Ratio {
+      top: Integer.from_int(hundredths),
+      bottom: Integer.from_int(100),
+    }
+    :negated(inner) => {
+      a = try inner.value(s)
+      Ratio { top: a.top.neg(), bottom: a.bottom }
+    }
+    :raised(base, exponent) => {
+      a = try base.value(s)
+      (top, bottom) = (a.top.pow(exponent.abs()), a.bottom.pow(exponent.abs()))
+      if exponent < 0 { Ratio { top: bottom, bottom: top } } else { Ratio { top, bottom } }
+    }
+    :joined(left, operator, right) => {
+      (a, b) = (try left.value(s), try right.value(s))
+      bottom = a.bottom.mul(b.bottom)
+      match operator {
+        :plus => Ratio { top: a.top.mul(b.bottom).add(b.top.mul(a.bottom)), bottom }
+        :minus => Ratio { top: a.top.mul(b.bottom).sub(b.top.mul(a.bottom)), bottom }
+        :times | :beside => Ratio { top: a.top.mul(b.top), bottom }
+        :over => Ratio { top: a.top.mul(b.bottom), bottom: a.bottom.mul(b.top) }
+      }
+    }
+  }
+
+  if ratio.bottom.is_zero() { none } else { ratio }
+}
+
+fn evaluated(coefficients: [Integer], s: Int) -> Integer {
+  var total = Integer.from_int(0)
+  for coefficient in reverse coefficients { total = total.mul_int(s).add(coefficient) }
+  total
+}
+
+// No small polynomial has this as a root by chance.
+const far_point = 1_000_000_007
+
+test "a formula is accepted, with its usual value, unless it divides by zero" (
+  moves: List<Move>,
+  is_spaced: Bool,
+) {
+  tree = tree_of(moves)
+  text = tree.written(:sum, if is_spaced { " " } else { "" })
+  if tree.value(far_point) is none {
+    expect mistake(text).ends_with("this divides by zero")
+    return
+  }
+
+  parsed = parse(text)
+  for s in [-3, 2, far_point] {
+    value = tree.value(s) else continue
+    (top, bottom) =
+      (evaluated(parsed.top.coefficients, s), evaluated(parsed.bottom.coefficients, s))
+    expect not bottom.is_zero() and top.mul(value.bottom) == value.top.mul(bottom)
+  }
+}
+
+// A factor that was left in could have a good formula refused, and no claim rules that out.
+test "whatever a formula is multiplied and divided by cancels" (
+  moves: List<Move>,
+  other: List<Move>,
+) {
+  (tree, factor) = (tree_of(moves), tree_of(other.first_items(8)))
+  padded = Tree.joined(:joined(tree, :times, factor), :over, factor)
+  if padded.value(far_point) is none { return }
+  expect parse(padded.written(:sum, " ")) == parse(tree.written(:sum, " "))
+}

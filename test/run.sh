@@ -31,6 +31,8 @@ expect_text err 'expected a number'
 deep=$(awk 'BEGIN { for (i = 0; i < 1999; i++) { l = l "1/("; r = r ")" }; print l "s" r }')
 expect_exit 0 "$PROGRAM" "$deep"
 expect_text out 'Z(s) = 1 / s'
+expect_exit 2 "$PROGRAM" "($deep)"
+expect_text err 'nested too deeply'
 
 expect_exit 0 "$PROGRAM" --help
 expect_text out usage
