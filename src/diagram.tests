@@ -37,6 +37,18 @@ test "a long ladder goes on below" {
   expect lines[8..11] == ["     L8", "    2 H", ">----+"]
 }
 
+test "a diagram can fill all 80 columns" {
+  // The ends take 2 columns. A short value needs 10, and "1.333e-100 H" needs 14.
+  tiny = Part {
+    kind: :coil,
+    placement: :series,
+    value: Fraction(4, 3).times(fraction.power_of_ten(-100)),
+  }
+
+  lines = draw(List.filled(5, part(:coil, :series, 2)) + [tiny, tiny], Scale {})
+  expect lines.size == 7 and lines[2].size == 80
+}
+
 test "every part is drawn in order, within the page" (drawn: List<(Kind, Placement, u32)>) {
   parts = drawn.map(((kind, placement, value)) => part(kind, placement, Int(value) + 1))
   lines = draw(parts, Scale {})

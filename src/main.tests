@@ -136,6 +136,15 @@ test "--steps shows each division, down to a remainder of zero" with scenarios {
   })
 }
 
+test "scaling is only suggested if even the best ladder is out of range" with scenarios {
+  with_tool(() => {
+    output = run_command("'0.05s + 1/(1e-6s + 1/(0.09s))'").stdout
+    expect output.count("Every part is practical") == 1 and output.count("The worst part is") == 1
+    expect not output.contains("scale it with")
+    expect run_command("s").stdout.contains("\n1 ladder of 1 part.\nIf the formula is normalized")
+  })
+}
+
 test "a search that may be long is announced, along with the quick way" with scenarios {
   formula = "'s + 1/s{List.filled_by(9, at => " + s/(s^2 + {at + 1})").join("")}'"
   with_tool(() => {
@@ -143,5 +152,9 @@ test "a search that may be long is announced, along with the quick way" with sce
     expect ranked.exit_code == 0 and ranked.stdout.count("\nLadder ") == 1
     expect ranked.stderr.starts_with("ladder: ranking 19683 ladders may take very long. --ends")
     expect run_command("{formula} --ends high").stderr == ""
+
+    // Two parts fewer make 6,561 ladders, which is under the limit.
+    shorter = run_command("{formula.replace(" + s/(s^2 + 9)", "")} --top 1")
+    expect shorter.stdout.contains("1 of 6561 ladders") and shorter.stderr == ""
   })
 }

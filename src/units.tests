@@ -14,6 +14,7 @@ test "no value is too large or too small to write" {
   expect factor(Fraction(12, 5)) == "2.4x"
   expect factor(Fraction(2500)) == "2,500x"
   expect factor(Fraction(32_196)) == "32,200x"
+  expect factor(Fraction(999_900_000)) == "999,900,000x"
   expect factor(Fraction(2_500_000_000)) == "2.5e9x"
 }
 

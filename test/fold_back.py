@@ -19,6 +19,13 @@ VERDICT = re.compile(
     re.MULTILINE,
 )
 
+STEP = re.compile(
+    r"^  Step (\d+), (high|low) end: divide the (impedance Z|admittance 1/Z) = (.*)\n"
+    r"    quotient   (.*), so (series|shunt) (?:coil|capacitor) ([LC]\d+) = (\S+) [HF]\n"
+    r"    remainder  (.*)$",
+    re.MULTILINE,
+)
+
 # `value` is exact and unscaled. `shown` and `size` are the text in the columns Value and Size.
 Part = namedtuple("Part", "letter placement end value shown size")
 
@@ -32,6 +39,13 @@ def folded(parts, s):
         else:
             load = own + load if part.placement == "series" else 1 / (1 / own + 1 / load)
     return load
+
+
+def evaluated(formula, s):
+    """The value of a formula as the program prints it, with whole coefficients."""
+    assert re.fullmatch(r"[-+/^()s\d ]+", formula), formula
+    python = re.sub(r"(\d)s", r"\1*s", formula).replace("^", "**")
+    return eval(re.sub(r"\d+", r"Fraction(\g<0>)", python), dict(Fraction=Fraction, s=s))
 
 
 def is_rounded(written, exact):
@@ -99,18 +113,46 @@ def checked_rating(ladder, parts, ohms, hertz):
     return excess, spread
 
 
-def check(part_count, options, ladder_count, ohms=50, hertz=7_100_000):
-    tanks = [(Fraction(k, 3), Fraction(k * k, 7)) for k in range(1, part_count // 2)]
-    formula = "s + 1/s" + "".join(f" + {weight} s/(s^2 + {pole})" for weight, pole in tanks)
+def check_steps(steps, parts, s):
+    """Each division starts from what the one before it left, and gives the ladder's own part."""
+    found = STEP.findall(steps)
+    assert len(found) == len(parts), steps
+    left, left_placement = folded(parts, s), "series"
+    for index, (step, part) in enumerate(zip(found, parts), 1):
+        number, end, divided, dividend, quotient, placement, name, value, remainder = step
+        assert (int(number), end, placement) == (index, part.end, part.placement), steps
+        assert (name, Fraction(value)) == (f"{part.letter}{index}", part.value), steps
+        assert divided.startswith("impedance") == (placement == "series"), steps
+        whole = left if placement == left_placement else 1 / left
+        own = folded([part], s) if placement == "series" else 1 / folded([part], s)
+        left, left_placement = whole - own, placement
+        printed = [evaluated(each, s) for each in (dividend, quotient, remainder)]
+        assert printed == [whole, own, left], steps
+    assert remainder == "0", steps
+
+
+def tanks_of(part_count):
+    return [(Fraction(k, 3), Fraction(k * k, 7)) for k in range(1, (part_count + 1) // 2)]
+
+
+def run(part_count, options, ohms=50, hertz=7_100_000):
+    """Returns the text of each ladder, for a formula that has this many parts."""
+    formula = "s" if part_count % 2 else "s + 1/s"
+    formula += "".join(f" + {weight} s/(s^2 + {pole})" for weight, pole in tanks_of(part_count))
     command = [os.environ["PROGRAM"], formula, f"--ohms={ohms}", f"--hertz={hertz}", *options]
     output = subprocess.run(command, check=True, capture_output=True, text=True).stdout
-    printed = [ladder.strip() for ladder in output.split("\nLadder ")[1:]]
+    return [ladder.strip() for ladder in output.split("\nLadder ")[1:]]
+
+
+def check(part_count, options, ladder_count, ohms=50, hertz=7_100_000):
+    printed = run(part_count, options, ohms, hertz)
     ladders = [read_parts(ladder) for ladder in printed]
     assert len(ladders) == len(set(map(tuple, ladders))) == ladder_count
 
     # Two ratios of degree n that agree at 2n + 1 points are the same.
     for s in map(Fraction, range(1, 2 * part_count + 2)):
-        impedance = s + 1 / s + sum(weight * s / (s * s + pole) for weight, pole in tanks)
+        impedance = s if part_count % 2 else s + 1 / s
+        impedance += sum(weight * s / (s * s + pole) for weight, pole in tanks_of(part_count))
         for parts in ladders:
             assert len(parts) == part_count and folded(parts, s) == impedance, parts
 
@@ -119,13 +161,21 @@ def check(part_count, options, ladder_count, ohms=50, hertz=7_100_000):
         ends = [part.end for part in parts]
         form = "both ends" if len(set(ends)) == 2 else f"the {ends[0]} end"
         assert ladder.startswith(f"{rank}: from {form}"), ladder
+        if "--steps" in options:
+            ladder, steps = ladder.rsplit("\n\n", 1)
+            check_steps(steps, parts, Fraction(1009, 13))
         check_diagram(ladder, parts)
         order.append((*checked_rating(ladder, parts, ohms, hertz), ends))
     assert order == sorted(order)  # "high" sorts before "low", which is the rule for ties.
 
 
 check(12, ["--all"], 243)
-check(12, ["--all"], 243, ohms=600, hertz=440)  # This puts other parts out of range.
+check(13, ["--all"], 486, ohms=600, hertz=440)  # This scale puts other parts out of range.
+check(16, ["--steps"], 10)
 check(32, [], 10)  # This only finishes if the search skips nearly all of its 14 million ladders.
 check(40, ["--ends", "low"], 1)
 check(100, ["--ends", "high"], 1)
+
+# A search that skips most of the ladders finds the same best ones as one that skips none.
+everything = run(16, ["--all"])
+assert len(everything) == 3**7 and run(16, ["--top", "50"]) == everything[:50]
