@@ -24,6 +24,14 @@ spec fn practical_span(kind: Kind) -> Span {
   }
 }
 
+spec fn is_practical(part: Part, scale: Scale) -> Bool {
+  opaque
+
+  span = practical_span(part.kind)
+  scaled = part.value.exact().times(scale.factor(part.kind))
+  span.smallest.is_at_most(scaled) and scaled.is_at_most(span.largest)
+}
+
 // How many times too small or too large a value is, or 1 if it's neither.
 spec fn times_out_of_range(kind: Kind, value: Quotient) -> Quotient {
   span = practical_span(kind)
@@ -148,6 +156,10 @@ pub spec fn Rating.exact(self) -> Score {
 
 pub fn rate(parts: [Part], scale: Scale) -> Rating {
   claim result.exact().ties_with(score_of(parts, scale))
+
+  // A ladder is never called practical while one of its parts is out of range, or the reverse.
+  claim result.excess.exact().is_at_most(whole(1))
+    == every part in parts { is_practical(part, scale) }
 
   coils = rate_kind(parts, :coil, scale)
   capacitors = rate_kind(parts, :capacitor, scale)

@@ -56,3 +56,11 @@ proof fn spread_only_grows(parts: [Part], added: Part, kind: Kind) {
     }
   }
 }
+
+proof fn practical_parts_have_no_excess(part: Part, scale: Scale) {
+  about is_practical(part, scale)
+  claim is_practical(part, scale) == part_excess(part, scale).is_at_most(whole(1))
+
+  sides_of_the_range(part.kind, part.value.exact().times(scale.factor(part.kind)))
+  unfold scaled_excess(part.kind, part.value.exact(), scale)
+}
