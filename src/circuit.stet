@@ -67,6 +67,8 @@ pub proof fn one_more_part(
   claim folded_onto(parts + [added], load, s).gives(whole)
 
   equal_loads(parts, added.in_front_of(load, s), rest, s)
+
+  // The longer ladder equals the shorter one, which equals the whole.
   quotient.giving_is_transitive(
     folded_onto(parts + [added], load, s),
     folded_onto(parts, rest, s),

@@ -101,6 +101,8 @@ proof fn still_folds_back(ladder: Unfinished, step: Step, load: Quotient, s: Int
 
   parts = ladder.parts + [step.part]
   circuit.equal_loads(parts, load, step.load(s), s)
+
+  // The new part and its load equal the old rest, so they can take its place.
   circuit.one_more_part(
     ladder.parts,
     ladder.rest.at(s),

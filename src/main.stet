@@ -66,6 +66,7 @@ proof fn folding_reaches_the_text(written: [u8], shown: Ladder) {
   about folds_back_to(written, shown)
   claim if has_value_of(written, shown.formula.value) { folds_back_to(written, shown) }
 
+  // The ladder folds back to its formula, and that has the value of the text.
   if has_value_of(written, shown.formula.value) and grammar.formula(written) is some(entered) {
     prove every s: Int {
       if s > 0 { folded(shown.parts, s).gives(entered.at(s)) }

@@ -102,6 +102,7 @@ pub proof fn dividing_keeps_order(a: Quotient, b: Quotient, c: Quotient, d: Quot
   require a.is_at_most(c), d.is_at_most(b)
   claim a.over(b).is_at_most(c.over(d))
 
+  // Dividing is multiplying by the inverse.
   inverting_reverses_order(d, b)
   multiplying_keeps_order(a, b.inverse(), c, d.inverse())
 }
@@ -111,7 +112,7 @@ pub proof fn multiplying_equals(a: Quotient, b: Quotient, c: Quotient, d: Quotie
   claim a.times(b).equals(c.times(d))
 
   multiplying_keeps_order(a, b, c, d)
-  multiplying_keeps_order(c, d, a, b)
+  multiplying_keeps_order(c, d, a, b)  // Each side is at most the other.
 }
 
 pub proof fn dividing_equals(a: Quotient, b: Quotient, c: Quotient, d: Quotient) {
@@ -119,5 +120,5 @@ pub proof fn dividing_equals(a: Quotient, b: Quotient, c: Quotient, d: Quotient)
   claim a.over(b).equals(c.over(d))
 
   dividing_keeps_order(a, b, c, d)
-  dividing_keeps_order(c, d, a, b)
+  dividing_keeps_order(c, d, a, b)  // Each side is at most the other.
 }

@@ -215,7 +215,6 @@ fn excess_of(kind: Kind, value: Fraction, scale: Scale) -> Fraction {
   proof {
     equal_values_are_as_far_out(kind, scaled.exact(), value.exact().times(scale.factor(kind)))
     sides_of_the_range(kind, scaled.exact())
-    unfold scaled_excess(kind, value.exact(), scale)
   }
 
   match misfit(kind, scaled) {
@@ -269,9 +268,8 @@ pub proof fn more_parts_are_never_better(parts: [Part], added: Part, scale: Scal
   claim score_of(parts, scale).is_as_good_as(score_of(parts + [added], scale))
 
   longer = parts + [added]
-  prove longer[..longer.size - 1] == parts
   spread_only_grows(parts, added, :coil)
-  spread_only_grows(parts, added, :capacitor)
+  spread_only_grows(parts, added, :capacitor)  // Neither factor of the spread can shrink.
   quotient.multiplying_keeps_order(
     kind_spread(parts, :coil),
     kind_spread(parts, :capacitor),

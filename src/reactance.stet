@@ -117,7 +117,6 @@ fn powers_in(polynomial: Polynomial) -> Powers {
     invariant has_even == has_parity(polynomial, 0, power)
     invariant has_odd == has_parity(polynomial, 1, power)
 
-    prove polynomial.has_power(power) == not coefficient.is_zero()
     if coefficient.is_zero() { continue }
     if power % 2 == 0 { has_even = true } else { has_odd = true }
   }
@@ -142,6 +141,7 @@ fn divide_to_the_end(formula: Formula) {
 
   var done = List<Step>(), rest = formula
   loop {
+    // This is what makes the steps that a refusal shows true ones.
     invariant leads_to(formula, done, rest)
 
     step = division.peel(rest, :high) catch obstacle {
@@ -166,14 +166,10 @@ proof fn one_more_step(formula: Formula, done: [Step], rest: Formula, step: Step
 
   longer = done + [step]
   parts = done.map(each => each.part)
-  unfold leads_to(formula, done, rest)
   prove are_divisions(formula, longer) by {
-    unfold are_divisions(formula, done)
     prove every index in 0..=done.size { longer[..index] == done[..index] }
   }
 
-  prove longer.map(each => each.part) == parts + [step.part]
-  unfold step.divides(rest, :high)
   prove every s: Int {
     if s > 0 {
       folded_onto(parts + [step.part], next.at(s), s).gives(formula.at(s))

@@ -72,7 +72,6 @@ pub fn Scale.value_of(self, kind: Kind, value: Fraction) -> Fraction {
       @frequency(),
     )
     prove value.exact().times(level).over(@frequency()) == value.exact().times(@factor(kind))
-    prove scaled.exact().equals(value.exact().times(@factor(kind)))
     factor_is_right(self, kind, value.exact(), scaled.exact())
   }
 

@@ -71,6 +71,8 @@ pub fn best_ladders(reactance: Reactance, ends: Ends, scale: Scale, limit: Int?)
   while found.size != limit {
     invariant every each in queue.items() { each.progress.formula() == reactance.formula }
     invariant every each in queue.items() { each.rank.is_of(each.progress.parts(), scale) }
+
+    // With this, it's enough to test each finished ladder against the last one.
     invariant is_in_order(found, scale) and is_last_of(last_rank, found, scale)
 
     Candidate { progress, rank } = queue.pop(comes_before) else break

@@ -24,9 +24,6 @@ proof fn larger_is_further_up(kind: Kind, a: Quotient, b: Quotient) {
   spec span = practical_span(kind)
   claim span.smallest.over(b).is_at_most(span.smallest.over(a))
   claim a.over(span.largest).is_at_most(b.over(span.largest))
-
-  quotient.dividing_keeps_order(span.smallest, b, span.smallest, a)
-  quotient.dividing_keeps_order(a, span.largest, b, span.largest)
 }
 
 proof fn worst_is_at_an_end(kind: Kind, span: Span, value: Quotient, scale: Scale) {
@@ -49,7 +46,6 @@ proof fn spread_only_grows(parts: [Part], added: Part, kind: Kind) {
   claim kind_spread(parts, kind).is_at_most(kind_spread(parts + [added], kind))
 
   longer = parts + [added]
-  prove longer[..longer.size - 1] == parts
   if span_of(longer, kind) is some(after) {
     if span_of(parts, kind) is some(before) {
       quotient.dividing_keeps_order(before.largest, before.smallest, after.largest, after.smallest)
@@ -62,5 +58,4 @@ proof fn practical_parts_have_no_excess(part: Part, scale: Scale) {
   claim is_practical(part, scale) == part_excess(part, scale).is_at_most(whole(1))
 
   sides_of_the_range(part.kind, part.value.exact().times(scale.factor(part.kind)))
-  unfold scaled_excess(part.kind, part.value.exact(), scale)
 }

@@ -42,8 +42,5 @@ proof fn listing_keeps_order(
 
   if found.last() is some(last) {
     prove not rank_of(ladder.parts, scale).is_before(rank_of(last.parts, scale))
-    prove every earlier in found {
-      not rank_of(ladder.parts, scale).is_before(rank_of(earlier.parts, scale))
-    }
   }
 }
