@@ -31,6 +31,8 @@ The spec doesn't settle these, so each has a choice that the owner may want to c
 - Without `--ohms` or `--hertz`, values are rated as real henries and farads. If even the best ladder
   is then out of range, the output suggests scaling.
 - With more than 10,000 ladders to rank, a warning goes to standard error before the search starts.
+- Values and factors are printed to four digits but rated exactly, so a part that's barely out of
+  range can show as `1x too large`.
 - A formula may begin with `Z =` or `Z(s) =`, so any printed `Z(s)` line can be entered again.
 - A number can't directly follow another factor, so `s2` and `1 1/2` are refused.
 - Parentheses can nest 1,999 deep. Powers and digits have no limit of their own, so an absurd one

@@ -61,17 +61,42 @@ takes about a second for 16 parts, half a minute for 20, and too long to wait fo
 and `--ends low` take seconds at most, even for 100 parts.
 
 ## What's proved, and what's tested
-Proved, for every formula:
-- Folding any offered ladder's exact values back up, by the series and parallel laws, gives exactly
-  the formula that was read. Canceling common factors doesn't change that formula's value.
-- No part is negative or zero, before or after scaling.
+The proofs are about exact values, from the text on the command line to the ladder or the refusal
+that's handed over to be printed. The printing itself is only tested. They cover runs that finish,
+and don't rule out a crash or a long wait.
 
-Checked on every run: canceling a common factor leaves no remainder, and no step fails once a formula
-has passed the tests. The program would stop if either were false.
+Proved, for every formula:
+- **Reading.** If a formula is accepted, it has exactly the value that its text has under the rules
+  in src/grammar.stet. No number is rounded, and canceling common factors doesn't change the value.
+- **Folding back.** Folding any offered ladder's exact values back up, by the series and parallel
+  laws, gives exactly the formula that was entered. The claims compare the two at each whole s from
+  1 to 2^63 - 1, which is far more points than two different formulas can share.
+- **No negative parts.** No part is negative or zero, before or after scaling.
+- **Refusals.** The formula, as it's shown after canceling, does fail the test that's named, and
+  passes those before it. If a division fails, each step before it peels the right part off what
+  the last one left, and their parts with the rest behind them fold back to that formula. The rest
+  does give the negative part, or go like the power of s, that the refusal names.
+- **Scaling.** At the new frequency, a scaled part's impedance is `--ohms` times what it was at
+  1 rad/s. That's exact for the constant that stands for 2 pi, which is only tested, to 14 digits.
+- **Rating.** A ladder's rating is its worst scaled part's excess and its spread, as defined under
+  Ranking, and it's in range just when every part is. Adding a part never improves a rating.
+
+Checked on every run, where the program would stop if one were false:
+- No ladder is listed after a less practical one, or after an equally practical one that takes the
+  high end later. It's proved that this check is enough.
+- Canceling a common factor leaves no remainder, and no step fails once a formula has passed the
+  tests.
 
 Only tested:
-- Reading the formula, and printing the continued fractions, diagrams, values and explanations.
-- That a formula which can be built is never refused. This is compared with Foster's theorem, and
-  tried on random circuits.
-- That each ladder is listed once and in order, which is compared with trying every choice of ends.
-- The scaled values, which are rounded to four digits.
+- That every well-formed formula is accepted, that `1/2s` and a division by zero are refused, and
+  that the grammar gives formulas their usual meaning. This is tried on random formulas.
+- That every common factor is canceled, and that a formula which can be built is never refused. This
+  is compared with Foster's theorem, and tried on random circuits.
+- That no ladder is missed or listed twice, that those shown are the best of all, and that their
+  count is right. This is compared with trying every choice of ends for up to 10 parts, and with
+  the expected count for up to 16.
+- The options, including the prefixes of `--ohms` and `--hertz`, and the divisions that `--steps`
+  shows.
+- All printing: formulas, continued fractions, diagrams, values rounded to four digits, the figures
+  under a ladder, and a refusal's wording and step numbers. test/fold_back.py reads the diagrams,
+  parts lists, figures, steps and order back from the built program, and checks them in Python.
