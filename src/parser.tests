@@ -51,6 +51,20 @@ test "a fraction that touches what follows it isn't guessed at" {
   expect mistake("3/4(s^2 + 1)").starts_with("3: this could multiply or divide")
 }
 
+test "a fractional coefficient straight after a / isn't guessed at" {
+  advice = "a fraction after a / could mean several things. Add parentheses, as in / (3/4 s)"
+  expect mistake("(s^2 + 1) / 3/4 s") == "12: {advice}"
+  expect mistake("(s^2 + 1) / 3/4s") == "12: {advice}"
+  expect mistake("(s^2 + 1)(s^2 + 9) / 1/2 s(s^2 + 4)") == "21: {advice}"
+  expect mistake("1 / 3/4 (s + 1/s)") == "4: {advice}"
+
+  expect read_as("(s^2 + 1) / (3/4 s)") == "(4s^2 + 4) / (3s)"
+  expect read_as("(s^2 + 1) / (3/4)s") == "(4s^2 + 4) / (3s)"
+  expect read_as("(s^2 + 1) / 3/4 * s") == "(s^3 + s) / 12"
+  expect read_as("(s^2 + 1) / 3/(4s)") == "(s^2 + 1) / (12s)"
+  expect read_as("(s^2 + 1) / s^2/4 s") == "(s^2 + 1) / (4s^3)"
+}
+
 table Token | text: Str {
   s         | "s"
   zero      | "0 "
