@@ -97,6 +97,32 @@ test "every spelling of a touching fraction is refused, and a space settles it" 
   expect parse("{text}{each(" ", "\t", "\n")}{factor}") == parse("{text} * s")
 }
 
+// Returns every text of up to this many tokens.
+fn texts_of(token_count: Size) -> List<Text> {
+  if token_count == 0 { return [""] }
+  var texts: List<Text> = [""]
+  for rest in texts_of(token_count - 1) {
+    for token in Token.all { texts.push("{token.text}{rest}") }
+  }
+
+  texts
+}
+
+// The grammar could share a misreading with the parser, so this asks only what README.md promises.
+test "whatever comes before a fractional coefficient, it's read whole or refused" {
+  (fraction, factor) = (each("3/4", ".3 / 4e1", "3^2/4^-1"), each("s", "(s + 5)"))
+  for before in texts_of(4) {
+    closing = ")".repeat(before.count("("))
+    spaced = "{before} {fraction} {factor}{closing}"
+    if mistake(spaced) == "none" {
+      expect "{spaced} = {read_as(spaced)}"
+        == "{spaced} = {read_as("{before} ({fraction}){factor}{closing}")}"
+    }
+
+    expect mistake("{before} {fraction}{factor}{closing}") != "none"
+  }
+}
+
 // The claims say what an accepted text means. The tests from here on show that a formula is
 // accepted, and check the grammar itself against trees that are written out by the usual rules.
 type Hundredths = Int where 0 <= it <= 1200
