@@ -34,6 +34,8 @@ The spec doesn't settle these, so each has a choice that the owner may want to c
 - Values and factors are printed to four digits but rated exactly, so a part that's barely out of
   range can show as `1x too large`.
 - A formula may begin with `Z =` or `Z(s) =`, so any printed `Z(s)` line can be entered again.
+- A fractional coefficient straight after a `/`, as in `(s^2 + 1) / 3/4 s`, is refused, since it can
+  be read in three ways. `/ 3s/4` and `/ 3/4 * s` are read from left to right, as usual.
 - A number can't directly follow another factor, so `s2` and `1 1/2` are refused.
 - Parentheses can nest 1,999 deep. Powers and digits have no limit of their own, so an absurd one
   can run out of time or memory.

@@ -49,7 +49,8 @@ option.
 Put the formula in quotes. It can use `s`, `+ - * /`, whole powers with `^`, parentheses, and numbers
 such as `3`, `0.25` and `4.7e-6`, which are all exact. Write a fractional coefficient as `3/4 s`,
 `(3/4)s` or `3s/4`, and put the s below as `3/(4s)`. Apart from that, factors side by
-side stay together, so `/ s(s^2 + 4)` divides by both. The first line of output shows what was read.
+side stay together, so `/ s(s^2 + 4)` divides by both. To divide by a term with a fraction in it, use
+parentheses, as in `/ (3/4 s)`. The first line of output shows what was read.
 
 ## Ranking
 Coils from 100 nH to 100 mH are practical, and so are capacitors from 10 pF to 10 uF. The best ladder
@@ -88,8 +89,8 @@ Checked on every run, where the program would stop if one were false:
   tests.
 
 Only tested:
-- That every well-formed formula is accepted, that `1/2s` and a division by zero are refused, and
-  that the grammar gives formulas their usual meaning. This is tried on random formulas.
+- That every well-formed formula is accepted, that `1/2s`, `/ 3/4 s` and a division by zero are
+  refused, and that the grammar gives formulas their usual meaning. This is tried on random formulas.
 - That every common factor is canceled, and that a formula which can be built is never refused. This
   is compared with Foster's theorem, and tried on random circuits.
 - That no ladder is missed or listed twice, that those shown are the best of all, and that their

@@ -1,6 +1,7 @@
 // Reads a formula as it's written in a textbook. grammar.stet has the rules, and the claims here
 // say that whatever is accepted has the value that they give it. More is refused than they rule
-// out: a division by zero, an ambiguous `1/2s`, and nesting or an exponent that's too large.
+// out: a division by zero, an ambiguous `1/2s` or `s / 1/2 s`, and nesting or an exponent that's
+// too large.
 import big { Integer, Nat }
 import scan { Scanner }
 import system
@@ -121,9 +122,25 @@ fn parse_divisor(edit input: Scanner) -> Formula {
     has_parsed(grammar.divisor(upcoming(old input)), result, input)
   }
 
+  refuse_coefficient(input)
   spec written = expression_of(grammar.power(upcoming(input)))
   first = parse_power(edit input)
   parse_factors_after(edit input, first, proof_only(written))
+}
+
+// Looks at what follows a slash. `x / 3/4 s` could be x/(3s/4), xs/12 or x/(12s).
+fn refuse_coefficient(take ahead: Scanner) {
+  offset = token_start(edit ahead)
+  if not is_at_number(ahead) { return }
+  _ = parse_power(edit ahead)
+  if not (eat_token(edit ahead, "/") and is_at_number(ahead)) { return }
+  _ = parse_power(edit ahead)
+  if skip_to_token(edit ahead) is some('s' | '(') {
+    fail SyntaxError {
+      message: "a fraction after a / could mean several things. Add parentheses, as in / (3/4 s)",
+      offset,
+    }
+  }
 }
 
 fn parse_group(edit input: Scanner) -> Formula {
@@ -141,6 +158,7 @@ fn parse_group(edit input: Scanner) -> Formula {
   }
 
   input = ahead
+  refuse_coefficient(input)
   divisor_start = token_start(edit input)
   spec below = expression_of(grammar.power(upcoming(input)))
   coefficient = first.times(inverse(parse_power(edit input), divisor_start))
