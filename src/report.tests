@@ -42,6 +42,13 @@ test "each part says how far out of range it is, and which way" {
   ]
 }
 
+test "a part that's barely out of range is called that" {
+  expect parts_list(best("0.1000001s").parts, Scale {})[1]
+    == "L1    series  high  100 mH  barely too large  1000001/10000000 H"
+  expect last_line("0.1000001s")
+    == "The worst part is barely out of range, and the spread of values is 1x."
+}
+
 test "the note names each scale that was given, and suggests one only when it's needed" {
   expect scale_note(best("s"), Scale { ohms: Fraction(1200) }) == "Scaled from 1 ohm to 1.2 kohm."
   expect scale_note(best("s"), Scale { hertz: Fraction(7_012_345) })
