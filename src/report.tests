@@ -1,3 +1,4 @@
+import ./circuit { Kind }
 import ./fraction { Fraction }
 import ./parser
 import ./reactance { Reactance }
@@ -47,6 +48,32 @@ test "a part that's barely out of range is called that" {
     == "L1    series  high  100 mH  barely too large  1000001/10000000 H"
   expect last_line("0.1000001s")
     == "The worst part is barely out of range, and the spread of values is 1x."
+}
+
+test "however little a part is past a limit, what's printed says that it's past" {
+  kind = each(Kind.all)
+  range = rating.practical_range(kind)
+  million = 1_000_000
+  times = Fraction(million + each(1, 49, 50, 499, 500, 501, 1000, million), million)
+  (value, way) = if each(true, false) {
+    (range.largest.times(times), "too large")
+  } else {
+    (range.smallest.over(times), "too small")
+  }
+
+  parts = [Part { kind, placement: :series, value }]
+  for (line, words) in [
+    (parts_list(parts, Scale {})[1], way),
+    (verdict(parts, Scale {}), "out of range"),
+  ] {
+    (before, some(_)) = line.cut_text(" {words}") else panic("{line} doesn't say {words}")
+    how_far = before.words().last() else ""
+    if how_far == "barely" {
+      expect times.is_below(Fraction(1001, 1000))
+    } else {
+      expect units.parse(how_far.trim_suffix("x")) is some(shown) and Fraction(1).is_below(shown)
+    }
+  }
 }
 
 test "the note names each scale that was given, and suggests one only when it's needed" {
