@@ -31,8 +31,8 @@ The spec doesn't settle these, so each has a choice that the owner may want to c
 - Without `--ohms` or `--hertz`, values are rated as real henries and farads. If even the best ladder
   is then out of range, the output suggests scaling.
 - With more than 10,000 ladders to rank, a warning goes to standard error before the search starts.
-- Values and factors are printed to four digits but rated exactly, so a part that's barely out of
-  range can show as `1x too large`.
+- Values and factors are printed to four digits but rated exactly, so a part that's less than 0.05%
+  out of range is called `barely too large` or `barely too small`.
 - A formula may begin with `Z =` or `Z(s) =`, so any printed `Z(s)` line can be entered again.
 - A fractional coefficient straight after a `/`, as in `(s^2 + 1) / 3/4 s`, is refused, since it can
   be read in three ways. `/ 3s/4` and `/ 3/4 * s` are read from left to right, as usual.

@@ -5,6 +5,7 @@ import ./circuit { Part }
 import ./diagram
 import ./division
 import ./explain
+import ./fraction { Fraction }
 import ./ladder { Ladder }
 import ./rating
 import ./scale { Scale }
@@ -58,14 +59,20 @@ fn form(parts: [Part]) -> Str {
   "from both ends"
 }
 
+// Says how far out of range a part is. An excess that rounds to 1x would read as none.
+fn how_far(excess: Fraction) -> Text {
+  written = units.factor(excess)
+  if written == "1x" { "barely" } else { written }
+}
+
 fn parts_list(parts: [Part], scale: Scale) -> List<Text> {
   var rows: List<List<Text>> = [["Part", "Placed", "End", "Value", "Size", "Exact, unscaled"]]
   for index, part in parts {
     value = scale.value_of(part.kind, part.value)
     size = match rating.misfit(part.kind, value) {
       none => "practical"
-      some(:too_small(times)) => "{units.factor(times)} too small"
-      some(:too_large(times)) => "{units.factor(times)} too large"
+      some(:too_small(times)) => "{how_far(times)} too small"
+      some(:too_large(times)) => "{how_far(times)} too large"
     }
 
     rows.push([
@@ -86,7 +93,7 @@ fn verdict(parts: [Part], scale: Scale) -> Text {
   worst = if rated.is_in_range() {
     "Every part is practical"
   } else {
-    "The worst part is {units.factor(rated.excess)} out of range"
+    "The worst part is {how_far(rated.excess)} out of range"
   }
 
   "{worst}, and the spread of values is {units.factor(rated.spread)}."

@@ -1,5 +1,4 @@
 import ./circuit { Kind }
-import ./fraction { Fraction }
 import ./parser
 import ./reactance { Reactance }
 import ./search
@@ -67,11 +66,11 @@ test "however little a part is past a limit, what's printed says that it's past"
     (verdict(parts, Scale {}), "out of range"),
   ] {
     (before, some(_)) = line.cut_text(" {words}") else panic("{line} doesn't say {words}")
-    how_far = before.words().last() else ""
-    if how_far == "barely" {
+    amount = before.words().last() else ""
+    if amount == "barely" {
       expect times.is_below(Fraction(1001, 1000))
     } else {
-      expect units.parse(how_far.trim_suffix("x")) is some(shown) and Fraction(1).is_below(shown)
+      expect units.parse(amount.trim_suffix("x")) is some(shown) and Fraction(1).is_below(shown)
     }
   }
 }
