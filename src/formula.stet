@@ -22,7 +22,11 @@ pub fn Formula.term(coefficient: Integer, power: Size = 0) -> Formula {
   }
 }
 
-pub fn Formula.is_zero(self) -> Bool { @top.is_zero() }
+pub fn Formula.is_zero(self) -> Bool {
+  claim result == every power: Int { not @top.has_power(power) }
+
+  @top.is_zero()
+}
 
 pub fn Formula.plus(self, other: Formula) -> Formula {
   claim every s: Int { result.at(s) == @at(s).plus(other.at(s)) }
