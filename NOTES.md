@@ -7,9 +7,17 @@ The spec doesn't settle these, so each has a choice that the owner may want to c
   count as easy to get. A ladder is judged by its worst part, and then by how alike its values are.
 - **Does `1/2s` mean half of s, or one over 2s?** Engineers write both, and a wrong guess is a
   different circuit, so it's refused with the two spellings to choose from. `1/2 s` is half of s.
+  So `1 / 1e-6 s` is a coil of 1,000,000 H, though it may have been meant as a capacitor of 1 uF.
+  Only the first line of output shows that. Refusing it too would rule out `3/4 s`.
 - **Which ladders are "possible"?** Those in which every step takes the whole pole at the high or
   the low end, so they have the fewest parts. Their number triples with every two parts, so only
   the best ten are printed unless more are asked for.
+- **Should a long search give up?** It warns, and then goes on until it has the very best ladders.
+  From 24 parts that can take minutes, and at 30 gigabytes. It could stop after a while and show
+  the best so far, but a more practical ladder might then be missed.
+- **Should powers have a limit?** They have none, since any limit would be made up. So a slip such as
+  `1e999999999`, in the formula or an option, leaves the command working with no message, and
+  `s^99999999999` runs out of memory. With a limit, each would be pointed at as a mistake.
 
 ## Rules that must always hold
 1. Folding a ladder back up gives exactly the formula that I entered.
@@ -33,10 +41,10 @@ The spec doesn't settle these, so each has a choice that the owner may want to c
 - With more than 10,000 ladders to rank, a warning goes to standard error before the search starts.
 - Values and factors are printed to four digits but rated exactly, so a part that's less than 0.05%
   out of range is called `barely too large` or `barely too small`.
-- A formula may begin with `Z =` or `Z(s) =`, so any printed `Z(s)` line can be entered again.
+- A formula may begin with `Z =` or `Z(s) =`, so a printed `Z(s)` line can be entered again, unless
+  it's longer than the system allows an argument to be, as it can be with 40 parts.
 - A fractional coefficient straight after a `/`, as in `(s^2 + 1) / 3/4 s`, is refused, since it can
   be read in three ways. `/ 3s/4` and `/ 3/4 * s` are read from left to right, as usual.
 - A number can't directly follow another factor, so `s2` and `1 1/2` are refused.
-- Parentheses can nest 1,999 deep. Powers and digits have no limit of their own, so an absurd one
-  can run out of time or memory.
+- Parentheses can nest 1,999 deep.
 - A diagram that's wider than 80 columns goes on below, with `>` at the cut.

@@ -57,9 +57,11 @@ Coils from 100 nH to 100 mH are practical, and so are capacitors from 10 pF to 1
 is the one whose worst part is least out of range after scaling. A tie goes to the smaller *spread*,
 which is the largest coil over the smallest, times the same for the capacitors.
 
-Ranking usually takes a moment, but the number of ladders triples with every two parts. At worst it
-takes about a second for 16 parts, half a minute for 20, and too long to wait for at 30. `--ends high`
-and `--ends low` take seconds at most, even for 100 parts.
+Ranking usually takes a moment, but the number of ladders triples with every two parts, and long
+coefficients slow every step. With 16-digit coefficients it can take two seconds for 16 parts, half a
+minute for 20, and several minutes for 24. At 30 it can be too long to wait for, and use gigabytes.
+`--ends high` and `--ends low` take a few seconds for 50 such parts, or for 100 with 4-digit
+coefficients. With 100 parts and 16 digits they can take minutes.
 
 ## What's proved, and what's tested
 The proofs are about exact values, from the text on the command line to the ladder or the refusal
