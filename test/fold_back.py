@@ -54,6 +54,13 @@ def is_rounded(written, exact):
     return abs(float(number.replace(",", "")) * PREFIXES.get(prefix, 1) / exact - 1) < 0.00051
 
 
+def is_excess(written, exact):
+    """Whether a figure says how far out of range a part is. One that would round to 1x is a word."""
+    if 1 < exact < Fraction("1.0005"):
+        return written == "barely"
+    return is_rounded(written, exact)
+
+
 def read_parts(ladder):
     parts = []
     for letter, number, placement, end, shown, size, exact in ROW.findall(ladder):
@@ -99,7 +106,7 @@ def checked_rating(ladder, parts, ohms, hertz):
         times, way = max((smallest / scaled, "small"), (scaled / largest, "large"))
         if times > 1:
             written, _, words = part.size.partition(" ")
-            assert is_rounded(written, times) and words == f"too {way}", ladder
+            assert is_excess(written, times) and words == f"too {way}", ladder
         else:
             assert part.size == "practical", ladder
         excess = max(excess, times)
@@ -108,7 +115,7 @@ def checked_rating(ladder, parts, ohms, hertz):
         spread *= max(values) / min(values)
 
     printed_excess, printed_spread = VERDICT.search(ladder).groups()
-    assert printed_excess is None if excess == 1 else is_rounded(printed_excess, excess), ladder
+    assert printed_excess is None if excess == 1 else is_excess(printed_excess, excess), ladder
     assert is_rounded(printed_spread, spread), ladder
     return excess, spread
 
