@@ -21,6 +21,56 @@ test "a mistake in the formula is pointed at" with scenarios {
   })
 }
 
+test "a capacitor that's written as 1 / C s isn't read as a coil" with scenarios {
+  with_tool(() => {
+    expect run_command("'1e-3 s + 1 / 1e-6 s'") == CommandResult {
+      exit_code: 2,
+      stderr: """
+        ladder: this could multiply or divide. Add parentheses, as in (1 / 1e-6)s or 1 / (1e-6 s)
+          1e-3 s + 1 / 1e-6 s
+                            ^
+
+        """,
+    }
+
+    for formula in ["1e-3 s + 1/0.000001 s", "1e-3 s + 1/10^-6 s", "2 s + 1 / 3 s"] {
+      refused = run_command("'{formula}'")
+      expect refused.exit_code == 2 and refused.stdout == ""
+      expect refused.stderr.contains("Add parentheses")
+    }
+  })
+}
+
+test "a coil and a capacitor that are written clearly are read as those" with scenarios {
+  expected = """
+    Z(s) = (s^2 + 1000000000) / (1000s)
+
+    1 ladder of 2 parts.
+
+
+    Ladder 1: from the high end (Cauer I)
+    Z(s) = s/1000 + 1/(s/1000000)
+
+         L1        C2
+        1 mH      1 uF
+    o---UUUU-------+
+                   |
+                  ===
+                   |
+    o--------------+
+
+    Part  Placed  End   Value  Size       Exact, unscaled
+    L1    series  high  1 mH   practical  1/1000 H
+    C2    shunt   high  1 uF   practical  1/1000000 F
+    Every part is practical, and the spread of values is 1x.
+
+    """
+  with_tool(() => {
+    expect run_command("'3/4000 s + 1 / 4000 * s + 1/(1e-6 s)'")
+      == CommandResult { stdout: expected }
+  })
+}
+
 test "a formula that can't be built is explained, with exit code 1" with scenarios {
   with_tool(() => {
     refused = run_command("-2s")
