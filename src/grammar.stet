@@ -98,6 +98,8 @@ pub spec fn after_token(text: [u8], token: [u8]) -> [u8]? {
 
 pub spec fn starts_with_number(text: [u8]) -> Bool { text.first() is some('0'..='9' | '.') }
 
+spec fn starts_with_factor(text: [u8]) -> Bool { text.first() is some('s' | '(') }
+
 pub spec data Sign { is_negative: Bool, rest: [u8] }
 
 // ["+" | "-"]
@@ -175,26 +177,53 @@ pub spec fn more_groups(left: Expression, text: [u8]) -> Reading? {
   Reading { expression: left, rest: text }
 }
 
-// divisor = power { power }, so that 1/s(s + 1) divides by both.
+// A number over a number, and then a factor that could belong above the slash or below it.
+pub spec fn starts_with_coefficient(text: [u8]) -> Bool {
+  decreases (text.size, 2)
+
+  starts_with_number(text)
+    and power(text) is some(above)
+    and after_token(above.rest, "/") is some(rest)
+    and starts_with_number(rest)
+    and power(rest) is some(below)
+    and starts_with_factor(below.rest)
+}
+
+// Digits, a slash, digits, one or more blanks and a factor, as in 3/4 s.
+pub spec fn starts_with_plain_coefficient(text: [u8]) -> Bool {
+  opaque
+
+  whole(text) is some(above)
+    and above.rest.starts_with("/")
+    and whole(above.rest[1..]) is some(below)
+    and below.rest.skip(0, blanks) > 0
+    and starts_with_factor(trimmed(below.rest))
+}
+
+// divisor = power { power }, so that 1/s(s + 1) divides by both. It can't have a coefficient.
 pub spec fn divisor(text: [u8]) -> Reading? {
   decreases (text.size, 3)
   claim if result is some(read) { read.rest.size <= text.size }
 
+  if starts_with_coefficient(text) { return none }
   first = try power(text)
   more_factors(first.expression, first.rest)
 }
 
 // group = (power | power "/" power) { power }
 //
-// The second form is a coefficient, as in 3/4 s, and is taken if both sides begin with a number.
+// The second form is taken if both sides begin with a number. With a factor after it, it's a
+// coefficient, which has to be written as in 3/4 s, and can't come straight after a slash.
 pub spec fn group(text: [u8]) -> Reading? {
   decreases (text.size, 3)
   claim if result is some(read) { read.rest.size <= text.size }
 
+  if starts_with_coefficient(text) and not starts_with_plain_coefficient(text) { return none }
   first = try power(text)
   if starts_with_number(text)
       and after_token(first.rest, "/") is some(rest)
       and starts_with_number(rest) {
+    if starts_with_coefficient(rest) { return none }
     below = try power(rest)
     return more_factors(:over(first.expression, below.expression), below.rest)
   }
@@ -207,7 +236,7 @@ pub spec fn more_factors(left: Expression, text: [u8]) -> Reading? {
   decreases (text.size, 2)
   claim if result is some(read) { read.rest.size <= text.size }
 
-  if text.first() is not some('s' | '(') { return Reading { expression: left, rest: text } }
+  if not starts_with_factor(text) { return Reading { expression: left, rest: text } }
   right = try power(text)
   more_factors(:times(left, right.expression), right.rest)
 }

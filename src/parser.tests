@@ -90,11 +90,60 @@ test "any text is refused, or is read as a formula that reads back the same" (to
   expect parse("{parsed}") == parsed
 }
 
-test "every spelling of a touching fraction is refused, and a space settles it" {
-  text = "{each("", "s + ", "-", "2 * ")}{each("1/2", "1 / 2", "0.5/.25", "1/2e3", "2^2/3^2")}"
-  factor = each("s", "(s)")
-  expect mistake("{text}{factor}").contains("this could multiply or divide")
-  expect parse("{text}{each(" ", "\t", "\n")}{factor}") == parse("{text} * s")
+const plain_numbers: List<Text> = ["1", "011"]
+const other_numbers: List<Text> = ["0.5", ".25", "2.", "2e3", "1E-6", "2^2", "10 ^ -6"]
+const gaps: List<Text> = ["", " ", "\t", "\r\n"]
+
+// Returns every way to write a fraction and the gap after it, with its top and its bottom.
+fn fraction_spellings() -> List<(Text, Text, Text)> {
+  numbers = plain_numbers + other_numbers
+  slashes = gaps.flat_map(left => gaps.map(right => "{left}/{right}"))
+  numbers.flat_map(top => numbers.flat_map(bottom => slashes.flat_map(slash => {
+    gaps.map(gap => ("{top}{slash}{bottom}{gap}", top, bottom))
+  })))
+}
+
+test "a factor after a fraction is only read as in 3/4 s, and any other gets both spellings" {
+  (before, factor) = (each("", "s + ", "-", "2 * ", "s / ("), each("s", "(s)"))
+  after = ")".repeat(before.count("("))
+  for (fraction, top, bottom) in fraction_spellings() {
+    text = "{before}{fraction}{factor}{after}"
+    multiplied = parse("{before}({top}) / ({bottom}) * s{after}")
+    is_plain = plain_numbers.has(top)
+      and plain_numbers.has(bottom)
+      and fraction.trim() == "{top}/{bottom}"
+      and fraction.trim() != fraction
+    if is_plain {
+      expect parse(text) == multiplied
+      continue
+    }
+
+    place = before.size + fraction.size
+    advice = "{place}: this could multiply or divide. Add parentheses, as in "
+    refusal = mistake(text)
+    expect (text, refusal.first_bytes(advice.size)) == (text, advice)
+
+    // A spelling with a line break or another control character wouldn't be printed as it is.
+    expect not refusal.chars.any(character => character < ' ')
+    (first, some(second)) = refusal[advice.size..].cut_text(" or ") else panic("one spelling")
+    expect parse("{before}{first}{after}") == multiplied
+    expect parse("{before}{second}{after}") == parse("{before}({top}) / ({bottom}) / s{after}")
+  }
+}
+
+test "a fraction with no factor straight after it can be written in any way" {
+  after = each("", "* s", "/ s", "+ s")
+  for (fraction, top, bottom) in fraction_spellings() {
+    expect parse("{fraction}{after}") == parse("({top}) / ({bottom}) {after}")
+  }
+}
+
+test "what isn't a number over a number needs no parentheses" {
+  expect read_as("1.5s/4") == "(3s) / 8"
+  expect read_as("(1.5/4)s") == "(3s) / 8"
+  expect read_as("(s^2 + 1) / 3 s") == "(s^2 + 1) / (3s)"
+  expect read_as("s^2 / 4 s") == "s / 4"
+  expect read_as("1/(1e-6 s)") == "1000000 / s"
 }
 
 // Returns every text of up to this many tokens.
