@@ -5,10 +5,6 @@ The spec doesn't settle these, so each has a choice that the owner may want to c
 
 - **What makes a part practical?** Coils from 100 nH to 100 mH and capacitors from 10 pF to 10 uF
   count as easy to get. A ladder is judged by its worst part, and then by how alike its values are.
-- **Does `1/2s` mean half of s, or one over 2s?** Engineers write both, and a wrong guess is a
-  different circuit, so it's refused with the two spellings to choose from. `1/2 s` is half of s.
-  So `1 / 1e-6 s` is a coil of 1,000,000 H, though it may have been meant as a capacitor of 1 uF.
-  Only the first line of output shows that. Refusing it too would rule out `3/4 s`.
 - **Which ladders are "possible"?** Those in which every step takes the whole pole at the high or
   the low end, so they have the fewest parts. Their number triples with every two parts, so only
   the best ten are printed unless more are asked for.
@@ -23,11 +19,14 @@ The spec doesn't settle these, so each has a choice that the owner may want to c
 1. Folding a ladder back up gives exactly the formula that I entered.
 2. No ladder that I'm offered has a negative part, or a part of zero.
 3. A formula that coils and capacitors can make is never refused, and any other is refused with the
-   test or the division step that failed.
+   test or the division step that failed. Text that breaks rule 7 is a mistake in writing, so
+   refusing it doesn't break this rule.
 4. My formula is read as I wrote it, and no coefficient is rounded.
 5. No ladder is missed or listed twice, and a more practical one never comes after a less practical
    one.
 6. The diagram and the scaled values are those of the ladder that was found.
+7. An `s` or `(` straight after a number over a number is never guessed at, unless the fraction is
+   written as in `3/4 s`.
 
 ## Other rules
 - Common factors are canceled before any test, so one that cancels never causes a refusal.
@@ -45,6 +44,9 @@ The spec doesn't settle these, so each has a choice that the owner may want to c
   it's longer than the system allows an argument to be, as it can be with 40 parts.
 - A fractional coefficient straight after a `/`, as in `(s^2 + 1) / 3/4 s`, is refused, since it can
   be read in three ways. `/ 3s/4` and `/ 3/4 * s` are read from left to right, as usual.
+- An exponent isn't the top of a fraction, so `s^2/4 s` is s^2 over 4s.
+- The two spellings that are offered for `1/2s` and its like have `s` in place of whatever factors
+  follow the fraction. `1 / 0 s` gets neither, since it divides by zero either way.
 - A number can't directly follow another factor, so `s2` and `1 1/2` are refused.
 - Parentheses can nest 1,999 deep.
 - A diagram that's wider than 80 columns goes on below, with `>` at the cut.

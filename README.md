@@ -47,10 +47,16 @@ option.
 
 ## Formulas
 Put the formula in quotes. It can use `s`, `+ - * /`, whole powers with `^`, parentheses, and numbers
-such as `3`, `0.25` and `4.7e-6`, which are all exact. Write a fractional coefficient as `3/4 s`,
-`(3/4)s` or `3s/4`, and put the s below as `3/(4s)`. Apart from that, factors side by
-side stay together, so `/ s(s^2 + 4)` divides by both. To divide by a term with a fraction in it, use
-parentheses, as in `/ (3/4 s)`. The first line of output shows what was read.
+such as `3`, `0.25` and `4.7e-6`, which are all exact. The first line of output shows what was read.
+
+Write a fractional coefficient as `3/4 s`, `(3/4)s` or `3s/4`, and put the s below as `3/(4s)`. An `s`
+or a `(` can only follow a number over a number that's written as in `3/4 s`: both numbers are digits
+alone, the slash has no blank on either side, and a blank comes after the fraction. Any other, such as
+`1/2s`, `1 / 3 s` or `1/1e-6 s`, is refused, with the two spellings to choose from. The rule can't
+catch every slip: `1/3 s` is still a third of s, which is a coil. A capacitor of 3 F is `1/(3 s)`.
+
+Apart from that, factors side by side stay together, so `/ s(s^2 + 4)` divides by both, and so does
+`(s^2 + 1) / 3 s`. To divide by a term with a fraction in it, use parentheses, as in `/ (3/4 s)`.
 
 ## Ranking
 Coils from 100 nH to 100 mH are practical, and so are capacitors from 10 pF to 10 uF. The best ladder
@@ -71,6 +77,8 @@ and don't rule out a crash or a long wait.
 Proved, for every formula:
 - **Reading.** If a formula is accepted, it has exactly the value that its text has under the rules
   in src/grammar.stet. No number is rounded, and canceling common factors doesn't change the value.
+- **No guessing.** A formula is never accepted with an `s` or a `(` straight after a number over a
+  number, unless that's written as in `3/4 s` and doesn't come straight after a `/`.
 - **Folding back.** Folding any offered ladder's exact values back up, by the series and parallel
   laws, gives exactly the formula that was entered. The claims compare the two at each whole s from
   1 to 2^63 - 1, which is far more points than two different formulas can share.
@@ -91,8 +99,10 @@ Checked on every run, where the program would stop if one were false:
   tests.
 
 Only tested:
-- That every well-formed formula is accepted, that `1/2s`, `/ 3/4 s` and a division by zero are
-  refused, and that the grammar gives formulas their usual meaning. This is tried on random formulas.
+- That every well-formed formula is accepted, that a division by zero is refused, and that the
+  grammar gives formulas their usual meaning. This is tried on random formulas.
+- A mistake's message and pointer, and that both spellings offered for `1/2s` and its like are
+  accepted and mean what they show.
 - That every common factor is canceled, and that a formula which can be built is never refused. This
   is compared with Foster's theorem, and tried on random circuits.
 - That no ladder is missed or listed twice, that those shown are the best of all, and that their

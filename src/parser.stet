@@ -1,7 +1,6 @@
 // Reads a formula as it's written in a textbook. grammar.stet has the rules, and the claims here
 // say that whatever is accepted has the value that they give it. More is refused than they rule
-// out: a division by zero, an ambiguous `1/2s` or `s / 1/2 s`, and nesting or an exponent that's
-// too large.
+// out: a division by zero, and nesting or an exponent that's too large.
 import big { Integer, Nat }
 import scan { Scanner }
 import system
@@ -150,6 +149,7 @@ fn parse_group(edit input: Scanner) -> Formula {
 
   start = token_start(edit input)
   is_number = is_at_number(input)
+  is_plain = is_at_plain_coefficient(input)
   spec above = expression_of(grammar.power(upcoming(input)))
   first = parse_power(edit input)
   var ahead = copy input
@@ -162,17 +162,31 @@ fn parse_group(edit input: Scanner) -> Formula {
   divisor_start = token_start(edit input)
   spec below = expression_of(grammar.power(upcoming(input)))
   coefficient = first.times(inverse(parse_power(edit input), divisor_start))
-  written = input.text_since(start)
-  if input.peek_byte() is some('s' | '(') and written == written.trim() {
-    divisor = input.text_since(divisor_start)
-    dividend = written.trim_suffix(divisor)
-    fail SyntaxError {
-      message: "this could multiply or divide. Add parentheses, as in ({written})s or {dividend}({divisor}s)",
-      offset: input.offset(),
-    }
+  if skip_to_token(edit input) is some('s' | '(') and not is_plain {
+    both = both_spellings(input.text_since(start), input.text_since(divisor_start))
+    fail error(input, "this could multiply or divide. Add parentheses, as in {both}")
   }
 
   parse_factors_after(edit input, coefficient, proof_only(:over(above, below)))
+}
+
+// `3/4 s` is a fraction of s, but `1/2s` and `1 / 1e-6 s` may well have the s below.
+fn is_at_plain_coefficient(take ahead: Scanner) -> Bool {
+  claim result == grammar.starts_with_plain_coefficient(old ahead.rest)
+
+  not ahead.eat_while(digits).is_empty()
+    and ahead.eat("/")
+    and not ahead.eat_while(digits).is_empty()
+    and not ahead.eat_while(blanks).is_empty()
+    and ahead.peek_byte() is some('s' | '(')
+}
+
+// Writes s beside a fraction, and then below it. `written` ends with `divisor`.
+fn both_spellings(written: Str, divisor: Str) -> Text {
+  both = "({written.trim()})s or {written.trim_suffix(divisor)}({divisor}s)"
+
+  // Some blanks would be printed as escapes, which can't be entered again.
+  both.words().list().join(" ")
 }
 
 // A number can't follow another factor, since `s2` and `1 1/2` probably aren't meant as products.

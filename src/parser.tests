@@ -17,7 +17,7 @@ test "factors side by side are divided by together, as in a textbook" {
 test "operators have their usual order" {
   expect read_as("s/2/3") == "s / 6"
   expect read_as("1/2/3") == "1 / 6"
-  expect read_as("2/3^2 s") == "(2s) / 9"
+  expect read_as("2/3^2 * s") == "(2s) / 9"
   expect read_as("-s^2 - 1 - -3") == "-s^2 + 2"
   expect read_as("Z = 2s^-1") == "2 / s"
 }
