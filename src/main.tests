@@ -71,6 +71,67 @@ test "a coil and a capacitor that are written clearly are read as those" with sc
   })
 }
 
+test "an exponent that's too large is pointed at, with the limit" with scenarios {
+  with_tool(() => {
+    expect run_command("'s^1000 / s^999'") == CommandResult {
+      exit_code: 2,
+      stderr: """
+        ladder: this exponent is too large. The limit is 999, with either sign
+          s^1000 / s^999
+            ^
+
+        """,
+    }
+
+    for formula in ["1e999999999 s", "s + 1e-999999999 s", "s^99999999999"] {
+      refused = run_command("'{formula}'")
+      expect refused.exit_code == 2 and refused.stdout == ""
+      expect refused.stderr.contains("this exponent is too large")
+    }
+  })
+}
+
+test "an exponent that's too large makes an option's value a bad one" with scenarios {
+  with_tool(() => {
+    option = each("--hertz", "--ohms")
+    bad_value = run_command("s {option} fifty")
+    for value in ["1e1000", "1E-1000k", "1e999999999"] {
+      expect run_command("s {option} {value}") == bad_value
+    }
+
+    expect run_command("s {option} 1e999G").exit_code == 0
+  })
+}
+
+test "exponents up to the limit are read" with scenarios {
+  expected = """
+    Z(s) = s / 1000
+
+    1 ladder of 1 part.
+
+
+    Ladder 1: from the high end (Cauer I)
+    Z(s) = s/1000
+
+         L1
+        1 mH
+    o---UUUU---+
+               |
+               |
+               |
+    o----------+
+
+    Part  Placed  End   Value  Size       Exact, unscaled
+    L1    series  high  1 mH   practical  1/1000 H
+    Every part is practical, and the spread of values is 1x.
+
+    """
+  with_tool(() => {
+    expect run_command("'1e999 * 1e-999 * s^0999 / 1000s^998'")
+      == CommandResult { stdout: expected }
+  })
+}
+
 test "a formula that can't be built is explained, with exit code 1" with scenarios {
   with_tool(() => {
     refused = run_command("-2s")
