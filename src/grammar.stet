@@ -25,6 +25,14 @@ pub spec fn whole(text: [u8]) -> Whole? {
   Whole { value: value_of_digits(written, 10), rest: text[written.size..] }
 }
 
+// The digits of an exponent, whose sign has already been read.
+pub spec fn exponent_digits(text: [u8]) -> Whole? {
+  claim if result is some(read) { read.rest.size < text.size }
+
+  read = try whole(text)
+  if read.value <= 999 { read } else { none }
+}
+
 pub spec data Number { value: Quotient, rest: [u8] }
 
 // Digits with or without a point, such as 12, 0.25 or .5.
@@ -46,7 +54,7 @@ pub spec fn number(text: [u8]) -> Number? {
   first = try decimal(text)
   if not first.rest.starts_with("e") and not first.rest.starts_with("E") { return first }
   signed = first.rest[1..]
-  exponent = try whole(after_sign(signed))
+  exponent = try exponent_digits(after_sign(signed))
   scale =
     quotient.power_of_ten(if signed.starts_with("-") { -exponent.value } else { exponent.value })
   Number { value: first.value.times(scale), rest: exponent.rest }
@@ -249,7 +257,7 @@ pub spec fn power(text: [u8]) -> Reading? {
   base = try atom(text)
   after_caret = after_token(base.rest, "^") else return base
   signed = sign(after_caret)
-  exponent = try whole(signed.rest)
+  exponent = try exponent_digits(signed.rest)
   Reading {
     expression: :raised(
       base.expression,

@@ -65,6 +65,57 @@ test "a fractional coefficient straight after a / isn't guessed at" {
   expect read_as("(s^2 + 1) / s^2/4 s") == "(s^2 + 1) / (4s^3)"
 }
 
+// Each of these ends where the digits of an exponent begin.
+const exponent_openings: List<Text> = [
+  "s^", "s^-", "s ^ + ", "s^\t-\n", "(2s)^", "1^", "2e3^", "1e", "1E", "1e-", "1.E+", ".5e", "0e",
+]
+
+// This is within the limit, and would take far too long to work out.
+const slow_power = "((s + 1)^999)^999"
+
+// The ? stands for a power or a number.
+const places: List<Text> = [
+  "?",
+  "Z(s) = -?",
+  "s + (1/(?))",
+  "3/? * s",
+  "s / 3/?",
+  "? * {slow_power}",
+  "{slow_power} + ?",
+  "{slow_power} / (s - ?)",
+  "1 / 2^999 / {slow_power} / ?",
+]
+
+test "an exponent over 999 is pointed out at once, wherever it stands" {
+  (before, some(after)) = each(places).cut('?') else panic("a place has a ?")
+  for opening in exponent_openings {
+    for exponent in ["1000", "0001000", "999999999", "9".repeat(23)] {
+      expect mistake("{before}{opening}{exponent}{after}")
+        == "{before.size + opening.size}: this exponent is too large. The limit is 999, with either sign"
+    }
+  }
+}
+
+test "an exponent up to 999 is read, however many zeros it begins with" {
+  (opening, exponent) = (each(exponent_openings), each("1", "999"))
+  expect parse("{opening}{"0".repeat(each(1, 30))}{exponent}") == parse("{opening}{exponent}")
+}
+
+test "only an exponent that's written is limited" {
+  expect read_as("s^999 * s^999") == "s^1998"
+  expect read_as("(s^50)^-50") == "1 / (s^2500)"
+  expect read_as("s^2 - 1000 + 1e3-1000 + 1e+3+1000") == "s^2 + 1000"
+  expect read_as("1e999 * 1e999") == "1{"0".repeat(1998)}"
+}
+
+test "what only looks like a large exponent gets its own message" {
+  expect mistake("s^1000.5") == "2: an exponent has to be a whole number"
+  expect mistake("1e 1000") == "2: an exponent has to be a whole number"
+  expect mistake("s^2e1000") == "3: expected +, -, * or /"
+  expect mistake("2 e1000") == "2: expected +, -, * or /"
+  expect mistake("é + s^2.5") == "0: expected a number, s or ("
+}
+
 table Token | text: Str {
   s         | "s"
   zero      | "0 "
