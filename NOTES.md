@@ -11,22 +11,21 @@ The spec doesn't settle these, so each has a choice that the owner may want to c
 - **Should a long search give up?** It warns, and then goes on until it has the very best ladders.
   From 24 parts that can take minutes, and at 30 gigabytes. It could stop after a while and show
   the best so far, but a more practical ladder might then be missed.
-- **Should powers have a limit?** They have none, since any limit would be made up. So a slip such as
-  `1e999999999`, in the formula or an option, leaves the command working with no message, and
-  `s^99999999999` runs out of memory. With a limit, each would be pointed at as a mistake.
 
 ## Rules that must always hold
 1. Folding a ladder back up gives exactly the formula that I entered.
 2. No ladder that I'm offered has a negative part, or a part of zero.
 3. A formula that coils and capacitors can make is never refused, and any other is refused with the
-   test or the division step that failed. Text that breaks rule 7 is a mistake in writing, so
-   refusing it doesn't break this rule.
+   test or the division step that failed. Text that is refused under rule 7 or 8 is a mistake in
+   writing, and doesn't break this rule.
 4. My formula is read as I wrote it, and no coefficient is rounded.
 5. No ladder is missed or listed twice, and a more practical one never comes after a less practical
    one.
 6. The diagram and the scaled values are those of the ladder that was found.
 7. An `s` or `(` straight after a number over a number is never guessed at, unless the fraction is
    written as in `3/4 s`.
+8. One exponent that's too large, which is over 999 with either sign, is pointed out at once, wherever
+   it stands.
 
 ## Other rules
 - Common factors are canceled before any test, so one that cancels never causes a refusal.
@@ -41,12 +40,14 @@ The spec doesn't settle these, so each has a choice that the owner may want to c
 - Values and factors are printed to four digits but rated exactly, so a part that's less than 0.05%
   out of range is called `barely too large` or `barely too small`.
 - A formula may begin with `Z =` or `Z(s) =`, so a printed `Z(s)` line can be entered again, unless
-  it's longer than the system allows an argument to be, as it can be with 40 parts.
+  it has a power over 999, or is longer than the system allows an argument to be, as it can be with
+  40 parts.
 - A fractional coefficient straight after a `/`, as in `(s^2 + 1) / 3/4 s`, is refused, since it can
   be read in three ways. `/ 3s/4` and `/ 3/4 * s` are read from left to right, as usual.
 - An exponent isn't the top of a fraction, so `s^2/4 s` is s^2 over 4s.
 - The two spellings that are offered for `1/2s` and its like have `s` in place of whatever factors
   follow the fraction. `1 / 0 s` gets neither, since it divides by zero either way.
 - A number can't directly follow another factor, so `s2` and `1 1/2` are refused.
+- An exponent that's too large is reported ahead of any other mistake in the formula.
 - Parentheses can nest 1,999 deep.
 - A diagram that's wider than 80 columns goes on below, with `>` at the cut.

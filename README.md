@@ -58,6 +58,11 @@ catch every slip: `1/3 s` is still a third of s, which is a coil. A capacitor of
 Apart from that, factors side by side stay together, so `/ s(s^2 + 4)` divides by both, and so does
 `(s^2 + 1) / 3 s`. To divide by a term with a fraction in it, use parentheses, as in `/ (3/4 s)`.
 
+An exponent after `^`, `e` or `E` may be 999 at most, with either sign, and so may one in `--ohms` or
+`--hertz`. Its value counts, so `s^0001` is fine. A larger one is refused at once. Only what's written
+is limited: `s^999 * s^999` is read, though its first line of output can't be entered again, and
+powers of powers, such as `((s + 1)^999)^999`, may still take too long or run out of memory.
+
 ## Ranking
 Coils from 100 nH to 100 mH are practical, and so are capacitors from 10 pF to 10 uF. The best ladder
 is the one whose worst part is least out of range after scaling. A tie goes to the smaller *spread*,
@@ -79,6 +84,7 @@ Proved, for every formula:
   in src/grammar.stet. No number is rounded, and canceling common factors doesn't change the value.
 - **No guessing.** A formula is never accepted with an `s` or a `(` straight after a number over a
   number, unless that's written as in `3/4 s` and doesn't come straight after a `/`.
+- **Exponents.** A formula is never accepted with an exponent over 999 written in it.
 - **Folding back.** Folding any offered ladder's exact values back up, by the series and parallel
   laws, gives exactly the formula that was entered. The claims compare the two at each whole s from
   1 to 2^63 - 1, which is far more points than two different formulas can share.
@@ -103,13 +109,14 @@ Only tested:
   grammar gives formulas their usual meaning. This is tried on random formulas.
 - A mistake's message and pointer, and that both spellings offered for `1/2s` and its like are
   accepted and mean what they show.
+- That an exponent over 999 is pointed out at once, wherever it stands.
 - That every common factor is canceled, and that a formula which can be built is never refused. This
   is compared with Foster's theorem, and tried on random circuits.
 - That no ladder is missed or listed twice, that those shown are the best of all, and that their
   count is right. This is compared with trying every choice of ends for up to 10 parts, and with
   the expected count for up to 16.
-- The options, including the prefixes of `--ohms` and `--hertz`, and the divisions that `--steps`
-  shows.
+- The options, including the prefixes and exponents of `--ohms` and `--hertz`, and the divisions that
+  `--steps` shows.
 - All printing: formulas, continued fractions, diagrams, values rounded to four digits, the figures
   under a ladder, and a refusal's wording and step numbers. test/fold_back.py reads the diagrams,
   parts lists, figures, steps and order back from the built program, and checks them in Python.

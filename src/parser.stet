@@ -1,6 +1,6 @@
 // Reads a formula as it's written in a textbook. grammar.stet has the rules, and the claims here
 // say that whatever is accepted has the value that they give it. More is refused than they rule
-// out: a division by zero, and nesting or an exponent that's too large.
+// out: a division by zero, and nesting that's too deep.
 import big { Integer, Nat }
 import scan { Scanner }
 import system
@@ -12,7 +12,13 @@ import ./quotient { Quotient }
 // `offset` is where the mistake is, in bytes.
 pub data SyntaxError { message: Text, offset: Size }
 
+const max_exponent = 999
+
+// An exponent as it's written, without its sign.
+type Exponent = Int where 0 <= it <= max_exponent
+
 const digits = ascii_set("0123456789")
+const digits_and_point = ascii_set("0123456789.")
 const blanks = ascii_set_where(byte => byte.is_space())
 
 // The text from the next token on.
@@ -37,7 +43,25 @@ pub fn parse(text: Str) -> Formula {
     grammar.formula(text) is some(entered) and every s: Int { result.at(s).gives(entered.at(s)) }
   }
 
+  refuse_large_exponents(text)
   parse_as_written(text).in_lowest_terms()
+}
+
+// Parsing works out each part as it goes, so a slow power would keep it from a later exponent.
+fn refuse_large_exponents(text: Str) {
+  var input = scan.new(text)
+  while not input.is_at_end() {
+    if input.eat("^") {
+      _ = eat_sign(edit input)
+      _ = skip_to_token(edit input)
+      _ = eat_exponent(edit input)
+    } else if input.eat_while(digits_and_point).is_empty() {
+      _ = input.next()
+    } else if input.eat("e") or input.eat("E") {
+      _ = input.eat("+") or input.eat("-")
+      _ = eat_exponent(edit input)
+    }
+  }
 }
 
 // A Formula's bottom isn't zero, so this also shows that what was entered is only 0/0 at a few
@@ -271,19 +295,28 @@ spec fn has_read(number: grammar.Number?, found: (Integer, Integer), input: Scan
 
 fn power_of_ten(exponent: Size) -> Integer { Integer.from_int(10).pow(exponent) }
 
-fn parse_exponent(edit input: Scanner) -> Size {
+fn parse_exponent(edit input: Scanner) -> Exponent {
   claim if succeeds {
-    grammar.whole(old input.rest) is some(read) and read.value == result and read.rest == input.rest
+    grammar.exponent_digits(old input.rest) is some(read)
+      and read.value == result
+      and read.rest == input.rest
   }
 
   offset = input.offset()
-  written = input.eat_while(digits)
-  if written.is_empty() or input.peek_byte() == '.' {
-    fail SyntaxError { message: "an exponent has to be a whole number", offset }
-  }
+  eat_exponent(edit input)
+    else fail SyntaxError { message: "an exponent has to be a whole number", offset }
+}
 
-  if written.to_int() is some(number) and Size.of(number) is some(exponent) { return exponent }
-  fail SyntaxError { message: "this exponent is too large", offset }
+// Returns none unless a whole number comes next, and fails if that's too large.
+fn eat_exponent(edit input: Scanner) -> Exponent? {
+  offset = input.offset()
+  written = input.eat_while(digits)
+  if written.is_empty() or input.peek_byte() == '.' { return none }
+  if written.to_int() is some(number) and Exponent.of(number) is some(exponent) { return exponent }
+  fail SyntaxError {
+    message: "this exponent is too large. The limit is {max_exponent}, with either sign",
+    offset,
+  }
 }
 
 fn inverse(divisor: Formula, offset: Size) -> Formula {

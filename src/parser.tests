@@ -38,7 +38,8 @@ test "a mistake is named and placed" {
   expect mistake("s2") == "1: expected +, -, * or /"
   expect mistake(".") == "1: expected a digit"
   expect mistake("s^2.5") == "2: an exponent has to be a whole number"
-  expect mistake("s^99999999999999999999") == "2: this exponent is too large"
+  expect mistake("s^99999999999999999999")
+    == "2: this exponent is too large. The limit is 999, with either sign"
   expect mistake("1 / (s - s)") == "4: this divides by zero"
   expect mistake("1/0 s") == "2: this divides by zero"
   expect mistake("0^-1") == "0: this divides by zero"
@@ -226,18 +227,18 @@ test "whatever comes before a fractional coefficient, it's read whole or refused
 // The claims say what an accepted text means. The tests from here on show that a formula is
 // accepted, and check the grammar itself against trees that are written out by the usual rules.
 type Hundredths = Int where 0 <= it <= 1200
-type Exponent = Int where -2 <= it <= 3
+type SmallExponent = Int where -2 <= it <= 3
 type Operator = plus | minus | times | over | beside
 
 type Tree =
   | variable
   | number(Hundredths)
   | negated(Tree)
-  | raised(Tree, Exponent)
+  | raised(Tree, SmallExponent)
   | joined(Tree, Operator, Tree)
 
 // Each move changes a stack of trees, which keeps a tree's size in proportion to their number.
-type Move = variable | number(Hundredths) | negate | raise(Exponent) | join(Operator)
+type Move = variable | number(Hundredths) | negate | raise(SmallExponent) | join(Operator)
 
 fn tree_of(moves: [Move]) -> Tree {
   var stack = List<Tree>(), powers = 0

@@ -34,5 +34,13 @@ expect_text out 'Z(s) = 1 / s'
 expect_exit 2 "$PROGRAM" "($deep)"
 expect_text err 'nested too deeply'
 
+# The largest exponents are worked out, and a larger one is refused before any slow power is tried.
+expect_exit 0 "$PROGRAM" '1e999 s + 1e-999/s' --ohms 1e-999f --hertz 1e999G
+expect_text out '1 ladder of 2 parts.'
+expect_exit 1 "$PROGRAM" 's^999 * s^999'
+expect_text out 'Z(s) = s^1998'
+expect_exit 2 timeout 20 "$PROGRAM" '((s + 1)^999)^999 + s^1000'
+expect_text err 'this exponent is too large'
+
 expect_exit 0 "$PROGRAM" --help
 expect_text out usage
