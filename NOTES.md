@@ -1,16 +1,7 @@
 # Notes
 
 ## Open questions
-The spec doesn't settle these, so each has a choice that the owner may want to change.
-
-- **What makes a part practical?** Coils from 100 nH to 100 mH and capacitors from 10 pF to 10 uF
-  count as easy to get. A ladder is judged by its worst part, and then by how alike its values are.
-- **Which ladders are "possible"?** Those in which every step takes the whole pole at the high or
-  the low end, so they have the fewest parts. Their number triples with every two parts, so only
-  the best ten are printed unless more are asked for.
-- **Should a long search give up?** It warns, and then goes on until it has the very best ladders.
-  From 24 parts that can take minutes, and at 30 gigabytes. It could stop after a while and show
-  the best so far, but a more practical ladder might then be missed.
+None.
 
 ## Rules that must always hold
 1. Folding a ladder back up gives exactly the formula that I entered.
@@ -28,6 +19,14 @@ The spec doesn't settle these, so each has a choice that the owner may want to c
    it stands.
 
 ## Other rules
+The owner has settled these:
+- Coils from 100 nH to 100 mH and capacitors from 10 pF to 10 uF are practical. A ladder is ranked by
+  its worst part, and then by the spread of its values.
+- The possible ladders are those in which every step takes the whole pole at the high or the low end.
+  The best ten are shown, unless another number is asked for.
+- A long search warns, and never gives up, since waiting is better than missing the best ladder.
+
+These are the program's own choices:
 - Common factors are canceled before any test, so one that cancels never causes a refusal.
 - The tests are made in this order, and the first failure is shown: no resistance, the high end, the
   low end, and then the divisions from the high end. An impedance of zero is refused as a plain wire.
