@@ -43,7 +43,6 @@ These are the program's own choices:
   40 parts.
 - A fractional coefficient straight after a `/`, as in `(s^2 + 1) / 3/4 s`, is refused, since it can
   be read in three ways. `/ 3s/4` and `/ 3/4 * s` are read from left to right, as usual.
-- An exponent isn't the top of a fraction, so `s^2/4 s` is s^2 over 4s.
 - The two spellings that are offered for `1/2s` and its like have `s` in place of whatever factors
   follow the fraction. `1 / 0 s` gets neither, since it divides by zero either way.
 - A number can't directly follow another factor, so `s2` and `1 1/2` are refused.

@@ -83,7 +83,8 @@ Proved, for every formula:
 - **Reading.** If a formula is accepted, it has exactly the value that its text has under the rules
   in src/grammar.stet. No number is rounded, and canceling common factors doesn't change the value.
 - **No guessing.** A formula is never accepted with an `s` or a `(` straight after a number over a
-  number, unless that's written as in `3/4 s` and doesn't come straight after a `/`.
+  number, unless that's written as in `3/4 s` and doesn't come straight after a `/`. An exponent
+  doesn't count as the top number, so `s^2/4 s` is accepted, as s^2 over 4s.
 - **Exponents.** A formula is never accepted with an exponent over 999 written in it.
 - **Folding back.** Folding any offered ladder's exact values back up, by the series and parallel
   laws, gives exactly the formula that was entered. The claims compare the two at each whole s from
