@@ -1,14 +1,18 @@
 # Notes
 
 ## Open questions
-None.
+- Is a suggestion's percentage, "rounded up to two digits", meant to have two significant digits? It's
+  taken that way, as in `0.0046%`, since two decimal places would make nearly every one `0.01%`.
+- Should the warning of a long search still recommend `--ends high or low` for a filter with a load?
+  It leaves that sentence out, since a filter with more than one ladder is refused with either.
 
 ## Rules that must always hold
-1. Folding a ladder back up gives exactly the formula that I entered.
-2. No ladder that I'm offered has a negative part, or a part of zero.
-3. A formula that coils and capacitors can make is never refused, and any other is refused with the
-   test or the division step that failed. Text that is refused under rule 7 or 8 is a mistake in
-   writing, and doesn't break this rule.
+1. Folding a ladder back up, with its load if it has one, gives exactly the formula that I entered.
+2. No ladder that I'm offered has a part or a load that's negative or zero.
+3. A formula that coils and capacitors can make is never refused. With `--load` and both ends, nor is
+   one that a ladder of them with one load can make. Any other is refused with the test or the
+   division step that failed. Text that is refused under rule 7 or 8 is a mistake in writing, and
+   doesn't break this rule.
 4. My formula is read as I wrote it, and no coefficient is rounded.
 5. No ladder is missed or listed twice, and a more practical one never comes after a less practical
    one.
@@ -17,6 +21,7 @@ None.
    written as in `3/4 s`.
 8. One exponent that's too large, which is over 999 with either sign, is pointed out at once, wherever
    it stands.
+9. A suggested formula is always built when I enter it with the same options, and is as near as stated.
 
 ## Other rules
 The owner has settled these:
@@ -25,16 +30,28 @@ The owner has settled these:
 - The possible ladders are those in which every step takes the whole pole at the high or the low end.
   The best ten are shown, unless another number is asked for.
 - A long search warns, and never gives up, since waiting is better than missing the best ladder.
+- The formula decides each ladder's load, and `--load R` only rates it. After `--ohms` has scaled it,
+  it's practical from 0.95 R to 1.05 R. It can be the worst part, but doesn't count in the spread.
+- Two loaded ladders are one circuit only if they differ just in the order of neighbors that are both
+  in series or both shunts.
+- A loaded refusal's steps take the high end whenever it's allowed and has a pole. A positive number
+  alone is refused as a plain resistor.
+- Zero, and a formula with no resistance, get the same output and exit code with `--load` as without,
+  and a line on standard error says that there's no load.
+- After a loaded refusal, a formula within 0.1% is suggested if one is found, in at most 300
+  characters for up to seven parts. One must be found for Butterworth and 0.5 dB Chebyshev filters
+  with five-digit coefficients: low-pass and high-pass of up to seven parts, and band-pass of up to six
+  whose bandwidth is at least a tenth of the center frequency.
 
 These are the program's own choices:
 - Common factors are canceled before any test, so one that cancels never causes a refusal.
 - The tests are made in this order, and the first failure is shown: no resistance, the high end, the
   low end, and then the divisions from the high end. An impedance of zero is refused as a plain wire.
-- Two ladders are one circuit, and are listed once, if they differ only in the order of neighbors
-  that are both in series or both shunts, or in whether the last part is drawn as a shunt.
+- Two ladders with no load are one circuit, and are listed once, if they differ only in the order of
+  neighbors that are both in series or both shunts, or in whether the last part is drawn as a shunt.
 - Of two ladders with the same rating, the one that takes the high end sooner comes first.
 - Without `--ohms` or `--hertz`, values are rated as real henries and farads. If even the best ladder
-  is then out of range, the output suggests scaling.
+  is then out of range, if only by its load, the output suggests scaling.
 - With more than 10,000 ladders to rank, a warning goes to standard error before the search starts.
 - Values and factors are printed to four digits but rated exactly, so a part that's less than 0.05%
   out of range is called `barely too large` or `barely too small`.
