@@ -48,8 +48,9 @@ pub spec fn far_end(last: Part) -> Quotient {
   }
 }
 
-// The impedance of a whole ladder.
-pub spec fn folded(parts: [Part], s: Int) -> Quotient {
+// The impedance of a whole ladder, which may have a resistor across its far end.
+pub spec fn folded(parts: [Part], load: Fraction?, s: Int) -> Quotient {
+  if load is some(ohms) { return folded_onto(parts, ohms.exact(), s) }
   last = parts.last() else return Quotient { top: 0, bottom: 1 }
   folded_onto(parts, far_end(last), s)
 }

@@ -1,5 +1,6 @@
 // Ratios of polynomials in s.
 import big { Integer }
+import ./fraction { Fraction }
 import ./polynomial { Polynomial }
 import ./quotient { Quotient }
 
@@ -26,6 +27,24 @@ pub fn Formula.is_zero(self) -> Bool {
   claim result == every power: Int { not @top.has_power(power) }
 
   @top.is_zero()
+}
+
+// It's written without s, and isn't zero.
+pub fn Formula.is_number(self) -> Bool {
+  @top.coefficients.size == 1 and @bottom.coefficients.size == 1
+}
+
+// Returns the ohms of an impedance that's just a number above zero, as a resistor's is.
+pub fn Formula.as_resistor(self) -> Fraction? {
+  claim (result is not none) == (@is_number() and @top.at(1) * @bottom.at(1) > 0)
+  claim if result is some(ohms) {
+    every s: Int { ohms.exact().gives(@at(s)) }
+  }
+
+  if not @is_number() { return none }
+  top = @top.coefficients[0]
+  bottom = @bottom.coefficients[0]
+  if top.negative == bottom.negative { Fraction.of(top.abs(), bottom.abs()) } else { none }
 }
 
 pub fn Formula.plus(self, other: Formula) -> Formula {

@@ -5,19 +5,25 @@
 import ./circuit { Part, folded, folded_onto }
 import ./division { End, Step }
 import ./formula { Formula }
+import ./fraction { Fraction }
 import ./quotient { Quotient }
 
-// The parts are in order from the terminals.
-pub type Ladder { pub readonly formula: Frozen<Formula>, pub readonly parts: List<Part> }
+// The parts are in order from the terminals. The load is a resistor across the far end, in ohms.
+pub type Ladder {
+  pub readonly formula: Frozen<Formula>,
+  pub readonly parts: List<Part>,
+  pub readonly load: Fraction?,
+}
   claim @parts.size > 0
 
   // Folding the ladder back up gives exactly the formula.
   claim every s: Int {
-    if s > 0 { folded(@parts, s).gives(@formula.at(s)) }
+    if s > 0 { folded(@parts, @load, s).gives(@formula.at(s)) }
   }
 
-  // No part is negative or zero.
+  // No part is negative or zero, and nor is the load.
   claim every part in @parts { part.value.top.value() > 0 and part.value.bottom.value() > 0 }
+  claim if @load is some(ohms) { ohms.top.value() > 0 and ohms.bottom.value() > 0 }
 
 // The parts that have been peeled so far, and the impedance that has to go behind them.
 pub type Unfinished {
@@ -46,6 +52,14 @@ pub fn Progress.parts(self) -> [Part] {
   }
 }
 
+// Returns none until the ladder is finished.
+pub fn Progress.load(self) -> Fraction? {
+  match self {
+    :unfinished(_) => none
+    :finished(ladder) => ladder.load
+  }
+}
+
 pub fn Unfinished.new(formula: Formula) -> Unfinished {
   require not formula.is_zero()
   claim result.formula.value == formula
@@ -60,6 +74,16 @@ pub fn Unfinished.peeled(self, end: End) -> Progress {
   step = division.peel(@rest, end)
   parts = @parts + [step.part]
   if step.rest() is some(rest) {
+    if rest.as_resistor() is some(ohms) {
+      prove every s: Int {
+        if s > 0 { folded(parts, ohms, s).gives(@formula.at(s)) }
+      } by {
+        still_folds_back(self, step, ohms.exact(), s)
+      }
+
+      return :finished(Ladder { formula: @formula, parts, load: ohms })
+    }
+
     // The load is what's still to be built.
     prove every s: Int {
       if s > 0 { folded_onto(parts, rest.at(s), s).gives(@formula.at(s)) }
@@ -72,12 +96,12 @@ pub fn Unfinished.peeled(self, end: End) -> Progress {
 
   // Nothing is left, so the load is a short or an open circuit.
   prove every s: Int {
-    if s > 0 { folded(parts, s).gives(@formula.at(s)) }
+    if s > 0 { folded(parts, none, s).gives(@formula.at(s)) }
   } by {
     still_folds_back(self, step, circuit.far_end(step.part), s)
   }
 
-  :finished(Ladder { formula: @formula, parts })
+  :finished(Ladder { formula: @formula, parts, load: none })
 }
 
 // Does this ladder's divisions again, since their remainders are too large to keep for every

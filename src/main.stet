@@ -58,7 +58,7 @@ spec fn folds_back_to(written: [u8], shown: Ladder) -> Bool {
   opaque
 
   grammar.formula(written) is some(entered) and every s: Int {
-    if s > 0 { folded(shown.parts, s).gives(entered.at(s)) }
+    if s > 0 { folded(shown.parts, shown.load, s).gives(entered.at(s)) }
   }
 }
 
@@ -69,9 +69,10 @@ proof fn folding_reaches_the_text(written: [u8], shown: Ladder) {
   // The ladder folds back to its formula, and that has the value of the text.
   if has_value_of(written, shown.formula.value) and grammar.formula(written) is some(entered) {
     prove every s: Int {
-      if s > 0 { folded(shown.parts, s).gives(entered.at(s)) }
+      if s > 0 { folded(shown.parts, shown.load, s).gives(entered.at(s)) }
     } by {
-      quotient.giving_is_transitive(folded(shown.parts, s), shown.formula.at(s), entered.at(s))
+      built = folded(shown.parts, shown.load, s)
+      quotient.giving_is_transitive(built, shown.formula.at(s), entered.at(s))
     }
   }
 }
