@@ -46,6 +46,11 @@ pub spec fn End.slope_of(self, formula: Formula) -> Int {
   @leading_power(formula.top) - @leading_power(formula.bottom)
 }
 
+// The impedance or the admittance has a single pole at this end, so it goes like s or 1/s there.
+pub spec fn End.has_pole(self, formula: Formula) -> Bool {
+  @slope_of(formula) == 1 or @slope_of(formula) == -1
+}
+
 spec fn End.factor_of(self, formula: Formula) -> Quotient {
   Quotient { top: @leading_coefficient(formula.top), bottom: @leading_coefficient(formula.bottom) }
 }
@@ -110,6 +115,14 @@ pub table kind_with_slope(slope: Int) -> Kind? {
   1    => :coil
   -1   => :capacitor
   else => none
+}
+
+// The quotient at this end is a coil or a capacitor, though it may be a negative one.
+pub fn End.can_peel(self, formula: Formula) -> Bool {
+  require not formula.is_zero()
+  claim result == @has_pole(formula)
+
+  kind_with_slope(@slope(formula)) is not none
 }
 
 // A part that blocks current at that end has to be in series, and one that shorts it is a shunt.

@@ -4,6 +4,7 @@ import cli
 import io
 import printf
 import ./circuit { folded }
+import ./expansion { Ends }
 import ./explain
 import ./formula { Formula }
 import ./fraction { Fraction }
@@ -14,7 +15,7 @@ import ./quotient
 import ./reactance { Reactance }
 import ./report
 import ./scale { Scale }
-import ./search { Ends }
+import ./search
 import ./units
 
 // Turns an impedance formula in s, such as "(s^4 + 10s^2 + 9) / (s^3 + 4s)", into ladders of coils

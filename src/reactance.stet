@@ -1,6 +1,6 @@
 // The tests that decide whether coils and capacitors alone can make a formula.
-import ./circuit { folded_onto }
 import ./division { End, Obstacle, Step }
+import ./expansion { leads_to }
 import ./formula { Formula }
 import ./polynomial { Polynomial }
 
@@ -8,7 +8,7 @@ import ./polynomial { Polynomial }
 // positive part, and leaves another such impedance.
 pub type Reactance { pub readonly formula: Formula }
   claim not @formula.is_zero()
-  claim is_odd(@formula) and passes(@formula, :high) and passes(@formula, :low)
+  claim is_odd(@formula) and End.high.has_pole(@formula) and End.low.has_pole(@formula)
 
 // Which powers of s a polynomial has.
 pub type Powers = even | odd | mixed
@@ -41,38 +41,6 @@ spec fn is_odd(formula: Formula) -> Bool {
     or (Powers.odd.describes(formula.top) and Powers.even.describes(formula.bottom))
 }
 
-// At this end, it goes like s or 1/s.
-spec fn passes(formula: Formula, end: End) -> Bool {
-  end.slope_of(formula) == 1 or end.slope_of(formula) == -1
-}
-
-// What's still to be built after these steps.
-spec fn left_after(formula: Formula, done: [Step]) -> Formula? {
-  last = done.last() else return formula
-  last.rest()
-}
-
-// Each step divides what the one before it left, starting from the formula.
-spec fn are_divisions(formula: Formula, done: [Step]) -> Bool {
-  opaque
-
-  every index in 0..done.size {
-    left_after(formula, done[..index]) is some(impedance) and done[index].divides(impedance, :high)
-  }
-}
-
-// The steps lead from the formula to `rest`, and their parts, with `rest` behind them, fold back
-// to the formula.
-spec fn leads_to(formula: Formula, done: [Step], rest: Formula) -> Bool {
-  opaque
-
-  are_divisions(formula, done) and left_after(formula, done) == some(rest) and every s: Int {
-    if s > 0 {
-      folded_onto(done.map(step => step.part), rest.at(s), s).gives(formula.at(s))
-    }
-  }
-}
-
 // The formula fails the named test, in the way that's given, and passes those before it.
 pub spec fn Refusal.is_true_of(self, formula: Formula) -> Bool {
   if formula.is_zero() { return self is :is_zero }
@@ -81,13 +49,13 @@ pub spec fn Refusal.is_true_of(self, formula: Formula) -> Bool {
     :has_resistance(top, bottom) =>
       not is_odd(formula) and top.describes(formula.top) and bottom.describes(formula.bottom)
     :wrong_slope(end, power) => is_odd(formula)
-      and (end == :high or passes(formula, :high))
-      and not passes(formula, end)
+      and (end == :high or End.high.has_pole(formula))
+      and not end.has_pole(formula)
       and power == end.slope_of(formula)
     :division_failed(done, rest, obstacle) => is_odd(formula)
-      and passes(formula, :high)
-      and passes(formula, :low)
-      and leads_to(formula, done, rest)
+      and End.high.has_pole(formula)
+      and End.low.has_pole(formula)
+      and leads_to(formula, :high, done, rest)
       and obstacle.is_true_of(rest, :high)
   }
 }
@@ -101,8 +69,7 @@ pub fn Reactance.new(formula: Formula) -> Reactance {
   (top, bottom) = (powers_in(formula.top), powers_in(formula.bottom))
   if not is_lossless(top, bottom) { fail Refusal.has_resistance(top, bottom) }
   for end in End.all {
-    slope = end.slope(formula)
-    if division.kind_with_slope(slope) is none { fail Refusal.wrong_slope(end, slope) }
+    if not end.can_peel(formula) { fail Refusal.wrong_slope(end, end.slope(formula)) }
   }
 
   divide_to_the_end(formula)
@@ -135,21 +102,21 @@ table is_lossless(top: Powers, bottom: Powers) -> Bool {
 fn divide_to_the_end(formula: Formula) {
   claim if fails Refusal(reason) {
     reason is :division_failed(done, rest, obstacle)
-      and leads_to(formula, done, rest)
+      and leads_to(formula, :high, done, rest)
       and obstacle.is_true_of(rest, :high)
   }
 
   var done = List<Step>(), rest = formula
   loop {
     // This is what makes the steps that a refusal shows true ones.
-    invariant leads_to(formula, done, rest)
+    invariant leads_to(formula, :high, done, rest)
 
     step = division.peel(rest, :high) catch obstacle {
       fail Refusal.division_failed(done, rest, obstacle)
     }
 
     next = step.rest() else return
-    proof one_more_step(formula, done, rest, step, next)
+    proof expansion.one_more_step(formula, :high, done, rest, step, next)
     rest = next
     done.push(step)
   }
@@ -158,23 +125,4 @@ fn divide_to_the_end(formula: Formula) {
 // The number of parts in each of its ladders.
 pub fn Reactance.part_count(self) -> Size {
   max(@formula.top.highest_power(), @formula.bottom.highest_power())
-}
-
-proof fn one_more_step(formula: Formula, done: [Step], rest: Formula, step: Step, next: Formula) {
-  require leads_to(formula, done, rest), step.divides(rest, :high), step.rest() == some(next)
-  claim leads_to(formula, done + [step], next)
-
-  longer = done + [step]
-  parts = done.map(each => each.part)
-  prove are_divisions(formula, longer) by {
-    prove every index in 0..=done.size { longer[..index] == done[..index] }
-  }
-
-  prove every s: Int {
-    if s > 0 {
-      folded_onto(parts + [step.part], next.at(s), s).gives(formula.at(s))
-    }
-  } by {
-    circuit.one_more_part(parts, rest.at(s), step.part, next.at(s), formula.at(s), s)
-  }
 }

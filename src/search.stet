@@ -4,13 +4,11 @@ part proofs/search
 import big { Integer }
 import ./circuit { Part }
 import ./division { End }
+import ./expansion { Ends }
 import ./ladder { Ladder, Progress, Unfinished }
 import ./rating { Rating, Score }
 import ./reactance { Reactance }
 import ./scale { Scale }
-
-// The ends that parts may be peeled from.
-pub type Ends = both | high | low
 
 // `is_low` has the end that each part came from, and settles ties in favor of the high end.
 data Rank { rating: Rating, is_low: List<Bool> }
