@@ -15,6 +15,13 @@ pub spec fn Ends.first_choice(self, impedance: Formula) -> End {
   }
 }
 
+pub fn Ends.next(self, impedance: Formula) -> End {
+  require not impedance.is_zero()
+  claim result == @first_choice(impedance)
+
+  if self == :high or (self == :both and End.high.can_peel(impedance)) { :high } else { :low }
+}
+
 // What's still to be built after these steps.
 spec fn left_after(formula: Formula, done: [Step]) -> Formula? {
   last = done.last() else return formula

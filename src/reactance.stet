@@ -76,6 +76,13 @@ pub fn Reactance.new(formula: Formula) -> Reactance {
   Reactance { formula }
 }
 
+// It isn't zero, and fails the test for no resistance.
+pub fn has_resistance(formula: Formula) -> Bool {
+  claim result == (not formula.is_zero() and not is_odd(formula))
+
+  not formula.is_zero() and not is_lossless(powers_in(formula.top), powers_in(formula.bottom))
+}
+
 fn powers_in(polynomial: Polynomial) -> Powers {
   claim result.describes(polynomial)
 

@@ -1,6 +1,5 @@
-import ./circuit { Kind, Placement }
 import ./fraction { Fraction }
-import ./helpers { in_short }
+import ./helpers { Drawn, impedance_of, in_short }
 import ./parser
 
 fn listed(formula: Str, ends: Ends = :both) -> List<Text> {
@@ -24,32 +23,9 @@ test "a textbook's formula has its two Cauer ladders, and one that uses both end
   expect listed(formula, :low) == [low]
 }
 
-type Value = Int where 1 <= it <= 12
-data Drawn { kind: Kind, placement: Placement, top: Value, bottom: Value }
-
-// The model: writes a circuit's impedance from the far end back, by the laws of circuits.
-fn impedance_of(parts: [Part]) -> Text {
-  var load: Text? = none
-  for part in reverse parts {
-    own = if part.kind == :coil { "(({part.value})s)" } else { "(1/(({part.value})s))" }
-    load = match (load, part.placement) {
-      (none, _) => own
-      (some(rest), :series) => "({own} + {rest})"
-      (some(rest), :shunt) => "(1/(1/{own} + 1/{rest}))"
-    }
-  }
-
-  load else panic("a circuit has a part")
-}
-
 // Any circuit of coils and capacitors, and not only one that the search would give.
 fn reactance_of(first: Drawn, others: [Drawn]) -> Reactance {
-  parts = ([first] + others.first_items(8)).map(each => Part {
-    kind: each.kind,
-    placement: each.placement,
-    value: Fraction(each.top, each.bottom),
-  })
-
+  parts = ([first] + others.first_items(8)).map(each => each.part())
   Reactance(parser.parse(impedance_of(parts)))
 }
 
