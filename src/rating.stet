@@ -32,9 +32,24 @@ spec fn is_practical(part: Part, scale: Scale) -> Bool {
   span.smallest.is_at_most(scaled) and scaled.is_at_most(span.largest)
 }
 
+// From 0.95 to 1.05 times the resistance that's to be driven.
+spec fn load_span(wanted: Fraction) -> Span {
+  Span {
+    smallest: wanted.exact().times(Quotient { top: 95, bottom: 100 }),
+    largest: wanted.exact().times(Quotient { top: 105, bottom: 100 }),
+  }
+}
+
+spec fn is_practical_load(load: Fraction?, scale: Scale) -> Bool {
+  opaque
+
+  (some(ohms), some(wanted)) = (load, scale.load) else return true
+  scaled = ohms.exact().times(scale.level())
+  load_span(wanted).smallest.is_at_most(scaled) and scaled.is_at_most(load_span(wanted).largest)
+}
+
 // How many times too small or too large a value is, or 1 if it's neither.
-spec fn times_out_of_range(kind: Kind, value: Quotient) -> Quotient {
-  span = practical_span(kind)
+spec fn times_out_of_range(span: Span, value: Quotient) -> Quotient {
   larger(whole(1), larger(span.smallest.over(value), value.over(span.largest)))
 }
 
@@ -43,11 +58,20 @@ spec fn scaled_excess(kind: Kind, value: Quotient, scale: Scale) -> Quotient {
 
   claim if value.is_positive() { whole(1).is_at_most(result) }
 
-  times_out_of_range(kind, value.times(scale.factor(kind)))
+  times_out_of_range(practical_span(kind), value.times(scale.factor(kind)))
 }
 
 spec fn part_excess(part: Part, scale: Scale) -> Quotient {
   scaled_excess(part.kind, part.value.exact(), scale)
+}
+
+spec fn load_excess(load: Fraction?, scale: Scale) -> Quotient {
+  opaque
+
+  claim whole(1).is_at_most(result)
+
+  (some(ohms), some(wanted)) = (load, scale.load) else return whole(1)
+  times_out_of_range(load_span(wanted), ohms.exact().times(scale.level()))
 }
 
 // How many times the worst part is out of range after scaling, or 1 if none is.
@@ -101,8 +125,10 @@ spec fn spread_of(parts: [Part]) -> Quotient {
 
 pub spec data Score { excess: Quotient, spread: Quotient }
 
-pub spec fn score_of(parts: [Part], scale: Scale) -> Score {
-  Score { excess: worst_excess(parts, scale), spread: spread_of(parts) }
+// The load can be the worst part, but doesn't count in the spread.
+pub spec fn score_of(parts: [Part], load: Fraction?, scale: Scale) -> Score {
+  excess = larger(worst_excess(parts, scale), load_excess(load, scale))
+  Score { excess, spread: spread_of(parts) }
 }
 
 // The worst part counts first, and then the spread.
@@ -125,12 +151,26 @@ pub fn practical_range(kind: Kind) -> Range {
   }
 }
 
+fn load_range(wanted: Fraction) -> Range {
+  claim result.smallest.exact().equals(load_span(wanted).smallest)
+  claim result.largest.exact().equals(load_span(wanted).largest)
+
+  Range { smallest: wanted.times(Fraction(95, 100)), largest: wanted.times(Fraction(105, 100)) }
+}
+
 // Each case holds how many times too small or too large the value is.
 pub type Misfit = too_small(Fraction) | too_large(Fraction)
 
 // Returns none for a practical value, in real henries or farads.
-pub fn misfit(kind: Kind, value: Fraction) -> Misfit? {
-  spec span = practical_span(kind)
+pub fn misfit(kind: Kind, value: Fraction) -> Misfit? { practical_range(kind).misfit(value) }
+
+// Returns none for a load that's practical once it's scaled, or if no resistance is to be driven.
+pub fn load_misfit(load: Fraction, scale: Scale) -> Misfit? {
+  load_range(try scale.load).misfit(scale.resistance_of(load))
+}
+
+fn Range.misfit(self, value: Fraction) -> Misfit? {
+  spec span = @exact()
   spec exact = value.exact()
   claim match result {
     none => span.smallest.is_at_most(exact) and exact.is_at_most(span.largest)
@@ -140,10 +180,16 @@ pub fn misfit(kind: Kind, value: Fraction) -> Misfit? {
       not exact.is_at_most(span.largest) and times.exact().equals(exact.over(span.largest))
   }
 
-  range = practical_range(kind)
-  if value.is_below(range.smallest) { return :too_small(range.smallest.over(value)) }
-  if range.largest.is_below(value) { return :too_large(value.over(range.largest)) }
+  if value.is_below(@smallest) { return :too_small(@smallest.over(value)) }
+  if @largest.is_below(value) { return :too_large(value.over(@largest)) }
   none
+}
+
+fn times_out(found: Misfit?) -> Fraction {
+  match found {
+    none => Fraction(1)
+    some(:too_small(times) | :too_large(times)) => times
+  }
 }
 
 // Lower is better in both. `excess` is how many times the worst part is out of range, or 1 if none
@@ -154,12 +200,12 @@ pub spec fn Rating.exact(self) -> Score {
   Score { excess: @excess.exact(), spread: @spread.exact() }
 }
 
-pub fn rate(parts: [Part], scale: Scale) -> Rating {
-  claim result.exact().ties_with(score_of(parts, scale))
+pub fn rate(parts: [Part], load: Fraction?, scale: Scale) -> Rating {
+  claim result.exact().ties_with(score_of(parts, load, scale))
 
-  // A ladder is never called practical while one of its parts is out of range, or the reverse.
+  // A ladder is never called practical while a part or its load is out of range, or the reverse.
   claim result.excess.exact().is_at_most(whole(1))
-    == every part in parts { is_practical(part, scale) }
+    == (is_practical_load(load, scale) and every part in parts { is_practical(part, scale) })
 
   coils = rate_kind(parts, :coil, scale)
   capacitors = rate_kind(parts, :capacitor, scale)
@@ -174,7 +220,7 @@ pub fn rate(parts: [Part], scale: Scale) -> Rating {
   }
 
   Rating {
-    excess: coils.excess.max(capacitors.excess),
+    excess: coils.excess.max(capacitors.excess).max(excess_of_load(load, scale)),
     spread: coils.spread.times(capacitors.spread),
   }
 }
@@ -217,10 +263,14 @@ fn excess_of(kind: Kind, value: Fraction, scale: Scale) -> Fraction {
     sides_of_the_range(kind, scaled.exact())
   }
 
-  match misfit(kind, scaled) {
-    none => Fraction(1)
-    some(:too_small(times) | :too_large(times)) => times
-  }
+  times_out(misfit(kind, scaled))
+}
+
+fn excess_of_load(load: Fraction?, scale: Scale) -> Fraction {
+  claim result.exact().equals(load_excess(load, scale))
+
+  ohms = load else return Fraction(1)
+  times_out(load_misfit(ohms, scale))
 }
 
 fn range_of(parts: [Part], kind: Kind) -> Range? {
@@ -264,8 +314,13 @@ pub fn Rating.compare(self, other: Rating) -> Int {
 }
 
 // The search relies on this to skip ladders.
-pub proof fn more_parts_are_never_better(parts: [Part], added: Part, scale: Scale) {
-  claim score_of(parts, scale).is_as_good_as(score_of(parts + [added], scale))
+pub proof fn more_parts_are_never_better(
+  parts: [Part],
+  added: Part,
+  load: Fraction?,
+  scale: Scale,
+) {
+  claim score_of(parts, none, scale).is_as_good_as(score_of(parts + [added], load, scale))
 
   longer = parts + [added]
   spread_only_grows(parts, added, :coil)

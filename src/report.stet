@@ -36,7 +36,7 @@ pub fn scale_note(best: Ladder, scale: Scale) -> Text? {
   }
 
   if not changes.is_empty() { return "Scaled {changes.join(" and ")}." }
-  if rating.rate(best.parts, scale).is_in_range() { return none }
+  if rating.rate(best.parts, best.load, scale).is_in_range() { return none }
   "If the formula is normalized, scale it with --ohms and --hertz before you trust the ranking."
 }
 
@@ -89,7 +89,7 @@ fn parts_list(parts: [Part], scale: Scale) -> List<Text> {
 }
 
 fn verdict(parts: [Part], scale: Scale) -> Text {
-  rated = rating.rate(parts, scale)
+  rated = rating.rate(parts, none, scale)
   worst = if rated.is_in_range() {
     "Every part is practical"
   } else {

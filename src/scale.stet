@@ -3,8 +3,9 @@ import ./circuit { Kind }
 import ./fraction { Fraction }
 import ./quotient { Quotient }
 
-// What's left out isn't scaled.
-pub data Scale { ohms: Fraction? = none, hertz: Fraction? = none }
+// What's left out isn't scaled. `load` is the resistance that's to be driven, in real ohms, which
+// scales nothing and is only for rating.
+pub data Scale { ohms: Fraction? = none, hertz: Fraction? = none, load: Fraction? = none }
 
 // This is right to 19 digits, and scaled values are printed with 4.
 const two_pi = Fraction(6_283_185_307_179_586_477, 1_000_000_000_000_000_000)
@@ -76,6 +77,13 @@ pub fn Scale.value_of(self, kind: Kind, value: Fraction) -> Fraction {
   }
 
   scaled
+}
+
+// Returns a load's real ohms, which are the same at every frequency.
+pub fn Scale.resistance_of(self, load: Fraction) -> Fraction {
+  claim result.exact().equals(load.exact().times(@level()))
+
+  if @ohms is some(ohms) { load.times(ohms) } else { load }
 }
 
 proof fn factor_is_right(scale: Scale, kind: Kind, value: Quotient, scaled: Quotient) {

@@ -5,6 +5,7 @@ import big { Integer }
 import ./circuit { Part }
 import ./division { End }
 import ./expansion { Ends }
+import ./fraction { Fraction }
 import ./ladder { Ladder, Progress, Unfinished }
 import ./rating { Rating, Score }
 import ./reactance { Reactance }
@@ -18,11 +19,11 @@ spec data ExactRank { score: Score, is_low: List<Bool> }
 
 spec fn Rank.exact(self) -> ExactRank { ExactRank { score: @rating.exact(), is_low: @is_low } }
 
-spec fn rank_of(parts: [Part], scale: Scale) -> ExactRank {
+spec fn rank_of(parts: [Part], load: Fraction?, scale: Scale) -> ExactRank {
   opaque
 
   is_low = parts.map(part => division.end_of(part) == :low)
-  ExactRank { score: rating.score_of(parts, scale), is_low }
+  ExactRank { score: rating.score_of(parts, load, scale), is_low }
 }
 
 // It's more practical, or it's just as practical and takes the high end sooner.
@@ -39,7 +40,8 @@ spec fn is_in_order(ladders: [Ladder], scale: Scale) -> Bool {
 
   every later in 0..ladders.size {
     every earlier in 0..later {
-      not rank_of(ladders[later].parts, scale).is_before(rank_of(ladders[earlier].parts, scale))
+      not rank_of(ladders[later].parts, ladders[later].load, scale)
+        .is_before(rank_of(ladders[earlier].parts, ladders[earlier].load, scale))
     }
   }
 }
@@ -68,7 +70,9 @@ pub fn best_ladders(reactance: Reactance, ends: Ends, scale: Scale, limit: Int?)
   queue.push(candidate(:unfinished(Unfinished(reactance.formula)), scale), comes_before)
   while found.size != limit {
     invariant every each in queue.items() { each.progress.formula() == reactance.formula }
-    invariant every each in queue.items() { each.rank.is_of(each.progress.parts(), scale) }
+    invariant every each in queue.items() {
+      each.rank.is_of(each.progress.parts(), each.progress.load(), scale)
+    }
 
     // With this, it's enough to test each finished ladder against the last one.
     invariant is_in_order(found, scale) and is_last_of(last_rank, found, scale)
@@ -97,9 +101,9 @@ pub fn best_ladders(reactance: Reactance, ends: Ends, scale: Scale, limit: Int?)
 }
 
 fn candidate(take progress: Progress, scale: Scale) -> Candidate {
-  claim result.progress == progress and result.rank.is_of(progress.parts(), scale)
+  claim result.progress == progress and result.rank.is_of(progress.parts(), progress.load(), scale)
 
-  rated = rating.rate(progress.parts(), scale)
+  rated = rating.rate(progress.parts(), progress.load(), scale)
   is_low = progress.parts().map(part => division.end_of(part) == :low)
   Candidate { progress, rank: Rank { rating: rated, is_low } }
 }

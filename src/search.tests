@@ -1,4 +1,3 @@
-import ./fraction { Fraction }
 import ./helpers { Drawn, impedance_of, in_short }
 import ./parser
 
@@ -78,7 +77,7 @@ fn check_search(reactance: Reactance, scale: Scale) {
   expect wirings
     == Set.of(every_ladder(Unfinished(reactance.formula)).map(each => wiring(each.parts)))
   expect count_ladders(reactance, :both) == Integer.from_int(found.size)
-  ratings = found.map(each => rating.rate(each.parts, scale))
+  ratings = found.map(each => rating.rate(each.parts, each.load, scale))
   for rank, ladder in found {
     expect ladder.parts.size == reactance.part_count()
     steps = ladder.steps()
@@ -118,7 +117,8 @@ const radio = Scale { ohms: Fraction(50), hertz: Fraction(1_000_000) }
 test "of two ladders with the same rating, the one that takes the high end sooner comes first" {
   found = best_ladders(Reactance(parser.parse("(s^3 + 2s) / (2s^2 + 1)")), :both, radio, none)
   expect found.map(ends_taken) == ["hhh", "lll"]
-  expect rating.rate(found[0].parts, radio) == rating.rate(found[1].parts, radio)
+  expect rating.rate(found[0].parts, found[0].load, radio)
+    == rating.rate(found[1].parts, found[1].load, radio)
 }
 
 // Swapping s for 1/s leaves these as they are, or inverts them. So their ladders come in mirror
@@ -132,7 +132,8 @@ test "ties are settled that way all through a longer list" {
       )
     )
   )
-  ratings = best_ladders(reactance, :both, radio, none).map(each => rating.rate(each.parts, radio))
+  ratings = best_ladders(reactance, :both, radio, none)
+    .map(each => rating.rate(each.parts, each.load, radio))
   expect ratings.count(each => ratings.count(other => other == each) > 1) >= 4
   check_search(reactance, radio)
 }

@@ -12,7 +12,8 @@ proof fn sides_of_the_range(kind: Kind, value: Quotient) {
 
 proof fn equal_values_are_as_far_out(kind: Kind, a: Quotient, b: Quotient) {
   require a.equals(b)
-  claim times_out_of_range(kind, a).equals(times_out_of_range(kind, b))
+  claim times_out_of_range(practical_span(kind), a)
+    .equals(times_out_of_range(practical_span(kind), b))
 
   larger_is_further_up(kind, a, b)
   larger_is_further_up(kind, b, a)
