@@ -15,7 +15,7 @@ import ./quotient
 import ./reactance { Reactance }
 import ./report
 import ./scale { Scale }
-import ./search
+import ./search { Buildable }
 import ./units
 
 // Turns an impedance formula in s, such as "(s^4 + 10s^2 + 9) / (s^3 + 4s)", into ladders of coils
@@ -103,8 +103,8 @@ fn Options.scale(self) -> Scale {
 // a few seconds, and every two more parts at least triple that.
 const many_ladders = Integer.from_int(10_000)
 
-fn print_ladders(reactance: Reactance, options: Options, scale: Scale) {
-  total = search.count_ladders(reactance, options.ends)
+fn print_ladders(buildable: Buildable, options: Options, scale: Scale) {
+  total = search.count_ladders(buildable, options.ends)
   if total.compare(many_ladders) > 0 {
     io.print_error(
       "ladder: ranking {total} ladders may take very long. --ends high or low gives one quickly."
@@ -112,7 +112,7 @@ fn print_ladders(reactance: Reactance, options: Options, scale: Scale) {
   }
 
   limit: Int? = if options.all { none } else { options.top }
-  ladders = search.best_ladders(reactance, options.ends, scale, limit)
+  ladders = search.best_ladders(buildable, options.ends, scale, limit)
   Console.print(report.summary(ladders, total))
   if report.scale_note(ladders[0], scale) is some(note) { Console.print(note) }
   for index, ladder in ladders {
@@ -131,6 +131,6 @@ fn main() -> u8 {
     return cannot_be_built
   }
 
-  print_ladders(reactance, options, scale)
+  print_ladders(:lossless(reactance), options, scale)
   0
 }

@@ -4,7 +4,7 @@ import ./reactance { Reactance }
 import ./search
 
 fn best(formula: Str) -> Ladder {
-  search.best_ladders(Reactance(parser.parse(formula)), :high, Scale {}, 1)[0]
+  search.best_ladders(:lossless(Reactance(parser.parse(formula))), :high, Scale {}, 1)[0]
 }
 
 fn last_line(formula: Str, scale: Scale = Scale {}) -> Text {

@@ -5,11 +5,23 @@ import big { Integer }
 import ./circuit { Part }
 import ./division { End }
 import ./expansion { Ends }
+import ./filter { Filter }
+import ./formula { Formula }
 import ./fraction { Fraction }
 import ./ladder { Ladder, Progress, Unfinished }
 import ./rating { Rating, Score }
 import ./reactance { Reactance }
 import ./scale { Scale }
+
+// A formula that's known to have a ladder.
+pub type Buildable = lossless(Reactance) | loaded(Filter)
+
+pub fn Buildable.formula(self) -> read Formula {
+  match self {
+    :lossless(reactance) => reactance.formula
+    :loaded(filter) => filter.formula
+  }
+}
 
 // `is_low` has the end that each part came from, and settles ties in favor of the high end.
 data Rank { rating: Rating, is_low: List<Bool> }
@@ -57,19 +69,20 @@ fn comes_before(a: Candidate, b: Candidate) -> Bool { a.rank.is_before(b.rank) }
 
 // Returns the best `limit` ladders, or all of them if it's none.
 //
-// It always extends the best unfinished ladder. More parts never improve a rating, so ladders are
-// finished in the order of their ranks, and most of the poor ones are never worked out.
-pub fn best_ladders(reactance: Reactance, ends: Ends, scale: Scale, limit: Int?) -> List<Ladder> {
-  claim every ladder in result { ladder.formula.value == reactance.formula }
+// It always extends the best unfinished ladder. More parts never improve a rating, and nor does a
+// load, so ladders are finished in the order of their ranks, and most of the poor ones are never
+// worked out.
+pub fn best_ladders(buildable: Buildable, ends: Ends, scale: Scale, limit: Int?) -> List<Ladder> {
+  claim every ladder in result { ladder.formula.value == buildable.formula() }
 
   // This rests on the test of each finished ladder below. A Heap's own claims need a comparison
   // that always returns, which isn't known of one that multiplies big numbers.
   claim is_in_order(result, scale)
 
   var found = List<Ladder>(), last_rank: Rank? = none, queue = Heap<Candidate>()
-  queue.push(candidate(:unfinished(Unfinished(reactance.formula)), scale), comes_before)
+  queue.push(candidate(:unfinished(Unfinished(buildable.formula())), scale), comes_before)
   while found.size != limit {
-    invariant every each in queue.items() { each.progress.formula() == reactance.formula }
+    invariant every each in queue.items() { each.progress.formula() == buildable.formula() }
     invariant every each in queue.items() {
       each.rank.is_of(each.progress.parts(), each.progress.load(), scale)
     }
@@ -88,8 +101,8 @@ pub fn best_ladders(reactance: Reactance, ends: Ends, scale: Scale, limit: Int?)
         found.push(ladder)
         last_rank = rank
       }
-      :unfinished(ladder) => for end in next_ends(ladder.parts, reactance.part_count(), ends) {
-        longer = ladder.peeled(end) catch _ { panic("every step of a reactance gives a part") }
+      :unfinished(ladder) => for end in next_ends(ladder, buildable, ends) {
+        longer = ladder.peeled(end) catch _ { panic("every step at a pole gives a part") }
         if not ends_with_swapped_pair(longer.parts()) {
           queue.push(candidate(longer, scale), comes_before)
         }
@@ -108,7 +121,16 @@ fn candidate(take progress: Progress, scale: Scale) -> Candidate {
   Candidate { progress, rank: Rank { rating: rated, is_low } }
 }
 
-fn next_ends(parts: [Part], part_count: Size, ends: Ends) -> List<End> {
+fn next_ends(ladder: Unfinished, buildable: Buildable, ends: Ends) -> List<End> {
+  match buildable {
+    :lossless(reactance) => lossless_ends(ladder.parts, reactance.part_count(), ends)
+
+    // A filter that was divided down from one end alone has no pole at the other.
+    :loaded(_) => End.all.filter(end => end.can_peel(ladder.rest))
+  }
+}
+
+fn lossless_ends(parts: [Part], part_count: Size, ends: Ends) -> List<End> {
   match ends {
     :high => [:high]
     :low => [:low]
@@ -127,11 +149,37 @@ fn ends_with_swapped_pair(parts: [Part]) -> Bool {
 }
 
 // Returns how many different ladders there are, without finding them.
-//
+pub fn count_ladders(buildable: Buildable, ends: Ends) -> Integer {
+  match buildable {
+    :lossless(reactance) => count_lossless(reactance, ends)
+    :loaded(filter) => count_loaded(filter)
+  }
+}
+
 // With an even number of parts left, the next two can come from the high end, the low end or one
 // from each, until the last two. An odd number has a choice of two for its first part.
-pub fn count_ladders(reactance: Reactance, ends: Ends) -> Integer {
+fn count_lossless(reactance: Reactance, ends: Ends) -> Integer {
   part_count = reactance.part_count()
   if ends != :both or part_count <= 2 { return Integer.from_int(1) }
   Integer.from_int(3).pow(part_count / 2 - 1).mul_int(1 + part_count % 2)
+}
+
+// Every ladder of a filter takes the same placements from the high end, in the same order, and
+// likewise from the low end. So this counts the ways to interleave the two with no swapped pair.
+fn count_loaded(filter: Filter) -> Integer {
+  lows = filter.parts.filter(part => division.end_of(part) == :low)
+
+  // The ways to interleave the high end's parts so far with the first 0, 1, 2 … of the low end's.
+  var ways = List.filled(lows.size + 1, Integer.from_int(1))
+  for high in filter.parts.filter(part => division.end_of(part) == :high) {
+    var next: List<Integer> = [ways[0]]
+    for at, low in lows {
+      all = next[at].add(ways[at + 1])
+      next.push(if low.placement == high.placement { all.sub(ways[at]) } else { all })
+    }
+
+    ways = next
+  }
+
+  ways[lows.size]
 }

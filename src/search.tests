@@ -1,9 +1,12 @@
-import ./helpers { Drawn, impedance_of, in_short }
+import ./helpers { Drawn, Value, impedance_of, in_short }
 import ./parser
+import ./reactance
+
+fn lossless(formula: Str) -> Buildable { :lossless(Reactance(parser.parse(formula))) }
+fn loaded(formula: Str) -> Buildable { :loaded(Filter(parser.parse(formula), :both)) }
 
 fn listed(formula: Str, ends: Ends = :both) -> List<Text> {
-  best_ladders(Reactance(parser.parse(formula)), ends, Scale {}, none)
-    .map(each => in_short(each.parts))
+  best_ladders(lossless(formula), ends, Scale {}, none).map(each => in_short(each.parts))
 }
 
 test "one or two parts make only one circuit" {
@@ -23,19 +26,18 @@ test "a textbook's formula has its two Cauer ladders, and one that uses both end
 }
 
 // Any circuit of coils and capacitors, and not only one that the search would give.
-fn reactance_of(first: Drawn, others: [Drawn]) -> Reactance {
+fn reactance_of(first: Drawn, others: [Drawn]) -> Buildable {
   parts = ([first] + others.first_items(8)).map(each => each.part())
-  Reactance(parser.parse(impedance_of(parts)))
+  lossless(impedance_of(parts))
 }
 
-// The same for two ladders just when they're one circuit: the last part's placement doesn't matter,
-// and nor does the order of neighbors with one placement.
-fn wiring(parts: [Part]) -> Text {
-  var placed = copy parts
-  placed[placed.size - 1].placement = if parts.size > 1 {
-    parts[parts.size - 2].placement
-  } else {
-    :series
+// The same for two ladders just when they're one circuit: the order of neighbors with one placement
+// doesn't matter, and nor does the last part's placement unless a load is behind it.
+fn wiring(ladder: Ladder) -> Text {
+  var placed = copy ladder.parts
+  last = placed.size - 1
+  if ladder.load is none {
+    placed[last].placement = if last > 0 { placed[last - 1].placement } else { :series }
   }
 
   var text = ""
@@ -43,13 +45,14 @@ fn wiring(parts: [Part]) -> Text {
     text.add("{in_short(run.sorted_by(part => part.kind.name))}; ")
   }
 
-  text
+  text + in_short([], ladder.load)
 }
 
-// Tries both ends at every step, and keeps the repeats.
+// Tries both ends at every step, and keeps the repeats. Only a filter may have an end with no pole.
 fn every_ladder(ladder: Unfinished) -> List<Ladder> {
   var all = List<Ladder>()
   for end in End.all {
+    if reactance.has_resistance(ladder.rest) and end.slope(ladder.rest) == 0 { continue }
     match ladder.peeled(end) {
       :unfinished(longer) => all += every_ladder(longer)
       :finished(finished) => all.push(finished)
@@ -70,19 +73,23 @@ fn ends_taken(ladder: Ladder) -> Text {
     .join("")
 }
 
-fn check_search(reactance: Reactance, scale: Scale) {
-  found = best_ladders(reactance, :both, scale, none)
-  wirings = Set.of(found.map(each => wiring(each.parts)))
+fn check_search(buildable: Buildable, scale: Scale) {
+  found = best_ladders(buildable, :both, scale, none)
+  wirings = Set.of(found.map(wiring))
   expect wirings.size == found.size
-  expect wirings
-    == Set.of(every_ladder(Unfinished(reactance.formula)).map(each => wiring(each.parts)))
-  expect count_ladders(reactance, :both) == Integer.from_int(found.size)
+  expect wirings == Set.of(every_ladder(Unfinished(buildable.formula())).map(wiring))
+  expect count_ladders(buildable, :both) == Integer.from_int(found.size)
   ratings = found.map(each => rating.rate(each.parts, each.load, scale))
   for rank, ladder in found {
-    expect ladder.parts.size == reactance.part_count()
+    expect ladder.parts.size == match buildable {
+      :lossless(reactance) => reactance.part_count()
+      :loaded(filter) => filter.parts.size
+    }
+
     steps = ladder.steps()
-    expect steps.map(step => step.part) == ladder.parts and steps[steps.size - 1].rest() is none
-    expect parser.parse(impedance_of(ladder.parts)) == reactance.formula
+    expect steps.map(step => step.part) == ladder.parts
+    expect steps[steps.size - 1].rest() == ladder.load.map(ohms => parser.parse("{ohms}"))
+    expect parser.parse(impedance_of(ladder.parts, ladder.load)) == buildable.formula()
     expect rank == 0 or ratings[rank - 1].compare(ratings[rank]) <= 0
     if rank > 0 and ratings[rank] == ratings[rank - 1] {
       expect ends_taken(found[rank - 1]) < ends_taken(ladder)
@@ -90,7 +97,7 @@ fn check_search(reactance: Reactance, scale: Scale) {
   }
 
   for limit in [1, 2, 10] {
-    expect best_ladders(reactance, :both, scale, limit) == found.first_items(limit)
+    expect best_ladders(buildable, :both, scale, limit) == found.first_items(limit)
   }
 }
 
@@ -106,16 +113,13 @@ test "any real circuit is accepted, and its ladders are each found once, best fi
 test "so are those of longer formulas" {
   var formula = "{each("s", "1/s", "s + 1/s", "0")}"
   for pole in 1..=4 { formula.add(" + s/(s^2 + {pole})") }
-  check_search(Reactance(parser.parse(formula)), Scale {
-    ohms: Fraction(600),
-    hertz: Fraction(1000),
-  })
+  check_search(lossless(formula), Scale { ohms: Fraction(600), hertz: Fraction(1000) })
 }
 
 const radio = Scale { ohms: Fraction(50), hertz: Fraction(1_000_000) }
 
 test "of two ladders with the same rating, the one that takes the high end sooner comes first" {
-  found = best_ladders(Reactance(parser.parse("(s^3 + 2s) / (2s^2 + 1)")), :both, radio, none)
+  found = best_ladders(lossless("(s^3 + 2s) / (2s^2 + 1)"), :both, radio, none)
   expect found.map(ends_taken) == ["hhh", "lll"]
   expect rating.rate(found[0].parts, found[0].load, radio)
     == rating.rate(found[1].parts, found[1].load, radio)
@@ -124,16 +128,50 @@ test "of two ladders with the same rating, the one that takes the high end soone
 // Swapping s for 1/s leaves these as they are, or inverts them. So their ladders come in mirror
 // images, which have the same spread.
 test "ties are settled that way all through a longer list" {
-  reactance = Reactance(
-    parser.parse(
-      each(
-        "s + 1/s + s/(s^2 + 2) + s/(2s^2 + 1)",
-        "s(s^2 + 1/2)(s^2 + 3) / (3s^2 + 1)(1/2 s^2 + 1)",
-      )
-    )
+  reactance = lossless(
+    each("s + 1/s + s/(s^2 + 2) + s/(2s^2 + 1)", "s(s^2 + 1/2)(s^2 + 3) / (3s^2 + 1)(1/2 s^2 + 1)")
   )
   ratings = best_ladders(reactance, :both, radio, none)
     .map(each => rating.rate(each.parts, each.load, radio))
   expect ratings.count(each => ratings.count(other => other == each) > 1) >= 4
   check_search(reactance, radio)
+}
+
+test "a band-pass filter's ladders have different loads, and the one that's wanted comes first" {
+  band_pass = loaded("(2s^4 + 2s^3 + 5s^2 + 2s + 2) / (s^3 + s^2 + s)")
+  found = best_ladders(band_pass, :both, Scale { ..radio, load: Fraction(50) }, none)
+  expect found.map(each => in_short(each.parts, each.load)) == [
+    "series L 2, series C 1/2, shunt C 1, shunt L 1, load 1",
+    "series L 2, shunt C 1/3, series C 1/6, shunt L 9, load 9",
+    "series C 1/2, shunt L 3, series L 6, shunt C 1/9, load 9",
+  ]
+}
+
+test "any filter's ladders are each found once, best first" (
+  first: Drawn,
+  others: List<Drawn>,
+  load: Value,
+  wanted: Value,
+) {
+  parts = ([first] + others.first_items(7)).map(each => each.part())
+  filter = loaded(impedance_of(parts, Fraction(load)))
+  check_search(filter, Scale { ..radio, load: Fraction(50 * wanted) })
+}
+
+// Returns `count` parts from one end, which take turns to be in series and shunts.
+fn from_end(end: End, count: Size, starts_in_series: Bool) -> List<Part> {
+  List.filled_by(count, at => {
+    is_series = starts_in_series == (at % 2 == 0)
+    Part {
+      kind: if is_series == (end == :high) { :coil } else { :capacitor },
+      placement: if is_series { :series } else { :shunt },
+      value: Fraction(at + 2, 3),
+    }
+  })
+}
+
+test "so are those with up to four parts from each end, however they start" {
+  parts =
+    from_end(:high, each(1..=4), each(true, false)) + from_end(:low, each(0..=4), each(true, false))
+  check_search(loaded(impedance_of(parts, Fraction(2))), Scale { ..radio, load: Fraction(100) })
 }
