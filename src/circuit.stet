@@ -16,6 +16,9 @@ pub data Part { kind: Kind, placement: Placement, value: Fraction }
 // Returns the name of the part at this index in a ladder, such as "C2".
 pub fn Part.name(self, index: Int) -> Text { "{@kind.letter}{index + 1}" }
 
+// The load is numbered after the last part, as in "R4".
+pub fn load_name(parts: [Part]) -> Text { "R{parts.size + 1}" }
+
 // A coil's impedance is Ls, and a capacitor's is 1/(Cs).
 pub spec fn Part.impedance(self, s: Int) -> Quotient {
   value_times_s = Quotient { top: @value.top.value() * s, bottom: @value.bottom.value() }

@@ -1,5 +1,6 @@
 // Draws a ladder in plain ASCII, with its terminals on the left.
 import ./circuit { Kind, Part, Placement }
+import ./fraction { Fraction }
 import ./scale { Scale }
 import ./units
 
@@ -33,10 +34,12 @@ table symbol(kind: Kind, placement: Placement) -> [Str; 5] {
   :capacitor | :shunt  => ["+", "|", "===", "|", "+"]
 }
 
+const resistor: [Str; 5] = ["+", "|", "[R]", "|", "+"]
+
 // With `is_open_end`, the rails stop at this part's rung.
-fn part_cell(part: Part, name: Str, value: Str, is_open_end: Bool) -> Cell {
+fn part_cell(drawn: [Str; 5], name: Str, value: Str, is_open_end: Bool) -> Cell {
   width = max(value.size + 2, 10)
-  [top, upper, middle, lower, bottom] = symbol(part.kind, part.placement)
+  [top, upper, middle, lower, bottom] = drawn
   rail_after = if is_open_end { " " } else { "-" }
   Cell {
     rows: [
@@ -57,12 +60,21 @@ fn centered(text: Str, width: Int, before: Str = " ", after: Str = " ") -> Text 
 }
 
 // Returns the lines of the drawing, with each part's scaled value.
-pub fn draw(parts: [Part], scale: Scale) -> List<Text> {
-  var lines = List<Text>(), drawing = copy terminals
+pub fn draw(parts: [Part], load: Fraction?, scale: Scale) -> List<Text> {
+  var cells = List<Cell>()
   for index, part in parts {
     value = units.amount(scale.value_of(part.kind, part.value), part.kind.unit)
-    is_open_end = index == parts.size - 1 and part.placement == :shunt
-    cell = part_cell(part, part.name(index), value, is_open_end)
+    is_open_end = index == parts.size - 1 and part.placement == :shunt and load is none
+    cells.push(part_cell(symbol(part.kind, part.placement), part.name(index), value, is_open_end))
+  }
+
+  if load is some(ohms) {
+    value = units.amount(scale.resistance_of(ohms), "ohm")
+    cells.push(part_cell(resistor, circuit.load_name(parts), value, is_open_end: true))
+  }
+
+  var lines = List<Text>(), drawing = copy terminals
+  for index, cell in cells {
     if index > 0 and drawing.width() + cell.width() + cut.width() > page_width {
       drawing.add(cut)
       lines += drawing.lines() + [""]
@@ -72,7 +84,7 @@ pub fn draw(parts: [Part], scale: Scale) -> List<Text> {
     drawing.add(cell)
   }
 
-  if parts.last()?.placement == :series { drawing.add(short_circuit) }
+  if load is none and parts.last()?.placement == :series { drawing.add(short_circuit) }
   lines + drawing.lines()
 }
 

@@ -2,6 +2,7 @@
 import ./circuit { Part, Placement }
 import ./division { End, Obstacle, Step }
 import ./formula { Formula }
+import ./fraction { Fraction }
 import ./reactance { Powers, Refusal }
 
 // The tests, in the order that they're made.
@@ -70,6 +71,11 @@ pub fn steps(impedance: Formula, done: [Step]) -> List<Text> {
   lines
 }
 
+// Returns the line that follows a loaded ladder's divisions.
+pub fn load_step(parts: [Part], load: Fraction) -> Text {
+  "  What's left is Z = {load}, so load {circuit.load_name(parts)} = {load} ohm"
+}
+
 fn failed_step(index: Int, rest: Formula, obstacle: Obstacle) -> List<Text> {
   match obstacle {
     :negative(part) => [
@@ -100,17 +106,27 @@ fn quotient(index: Int, part: Part, sign: Str) -> Text {
 }
 
 // Writes a ladder as its continued fraction, in a form that can be entered again.
-pub fn continued_fraction(parts: [Part]) -> Text {
+pub fn continued_fraction(parts: [Part], load: Fraction?) -> Text {
+  var terms = parts.map(part => (part.placement, term(part)))
+  if load is some(ohms) and parts.last() is some(last) {
+    terms.push((last.placement, "{if last.placement == :series { ohms } else { ohms.inverse() }}"))
+  }
+
+  nested(terms)
+}
+
+// Each term is an impedance in series, or an admittance as a shunt.
+pub fn nested(terms: [(Placement, Text)]) -> Text {
   var text = "", depth = 0, previous = Placement.series
-  for index, part in parts {
+  for index, (placement, written) in terms {
     if index > 0 { text.add(" + ") }
-    if part.placement != previous {
+    if placement != previous {
       text.add("1/(")
       depth += 1
     }
 
-    text.add(term(part))
-    previous = part.placement
+    text.add(written)
+    previous = placement
   }
 
   text + ")".repeat(depth)

@@ -7,7 +7,7 @@ import ./division
 import ./explain
 import ./fraction { Fraction }
 import ./ladder { Ladder }
-import ./rating
+import ./rating { Misfit }
 import ./scale { Scale }
 import ./units
 
@@ -15,7 +15,8 @@ import ./units
 pub fn summary(ladders: [Ladder], total: Integer) -> Text {
   require not ladders.is_empty()
 
-  parts = ladders[0].parts.size.with_noun("part", "parts")
+  var parts = ladders[0].parts.size.with_noun("part", "parts")
+  if ladders[0].load is not none { parts.add(" and a load") }
   if total.to_int() == 1 { return "1 ladder of {parts}." }
   if total.to_int() == ladders.size {
     return "{total} ladders of {parts}, the most practical first."
@@ -41,13 +42,17 @@ pub fn scale_note(best: Ladder, scale: Scale) -> Text? {
 }
 
 pub fn describe(rank: Int, ladder: Ladder, scale: Scale, shows_steps: Bool) -> Text {
+  parts = ladder.parts
+  load = ladder.load
   var sections: List<List<Text>> = [
-    ["Ladder {rank}: {form(ladder.parts)}", "Z(s) = {explain.continued_fraction(ladder.parts)}"],
-    diagram.draw(ladder.parts, scale),
-    parts_list(ladder.parts, scale) + [verdict(ladder.parts, scale)],
+    ["Ladder {rank}: {form(parts)}", "Z(s) = {explain.continued_fraction(parts, load)}"],
+    diagram.draw(parts, load, scale),
+    parts_list(parts, load, scale) + [verdict(parts, load, scale)],
   ]
   if shows_steps {
-    sections.push(explain.steps(ladder.formula.value, ladder.steps()))
+    var steps = explain.steps(ladder.formula.value, ladder.steps())
+    if load is some(ohms) { steps.push(explain.load_step(parts, ohms)) }
+    sections.push(steps)
   }
 
   sections.map(lines => lines.join("\n")).join("\n\n")
@@ -65,31 +70,44 @@ fn how_far(excess: Fraction) -> Text {
   if written == "1x" { "barely" } else { written }
 }
 
-fn parts_list(parts: [Part], scale: Scale) -> List<Text> {
+fn size_text(misfit: Misfit?) -> Text {
+  match misfit {
+    none => "practical"
+    some(:too_small(times)) => "{how_far(times)} too small"
+    some(:too_large(times)) => "{how_far(times)} too large"
+  }
+}
+
+fn parts_list(parts: [Part], load: Fraction?, scale: Scale) -> List<Text> {
   var rows: List<List<Text>> = [["Part", "Placed", "End", "Value", "Size", "Exact, unscaled"]]
   for index, part in parts {
     value = scale.value_of(part.kind, part.value)
-    size = match rating.misfit(part.kind, value) {
-      none => "practical"
-      some(:too_small(times)) => "{how_far(times)} too small"
-      some(:too_large(times)) => "{how_far(times)} too large"
-    }
-
     rows.push([
       part.name(index),
       part.placement.name,
       division.end_of(part).name,
       units.amount(value, part.kind.unit),
-      size,
+      size_text(rating.misfit(part.kind, value)),
       "{part.value} {part.kind.unit}",
+    ])
+  }
+
+  if load is some(ohms) {
+    rows.push([
+      circuit.load_name(parts),
+      "load",
+      "-",
+      units.amount(scale.resistance_of(ohms), "ohm"),
+      size_text(rating.load_misfit(ohms, scale)),
+      "{ohms} ohm",
     ])
   }
 
   unicode.format_table(rows, []).lines().map(line => Text(line))
 }
 
-fn verdict(parts: [Part], scale: Scale) -> Text {
-  rated = rating.rate(parts, none, scale)
+fn verdict(parts: [Part], load: Fraction?, scale: Scale) -> Text {
+  rated = rating.rate(parts, load, scale)
   worst = if rated.is_in_range() {
     "Every part is practical"
   } else {

@@ -1,4 +1,5 @@
 import ./circuit { Kind }
+import ./filter { Filter }
 import ./parser
 import ./reactance { Reactance }
 import ./search
@@ -33,7 +34,7 @@ test "the last line is about the scaled values" {
 }
 
 test "each part says how far out of range it is, and which way" {
-  expect parts_list(best("0.3s + 1/(2e-12s + 1/(25e-9s + 1/(1e-9s)))").parts, Scale {}) == [
+  expect parts_list(best("0.3s + 1/(2e-12s + 1/(25e-9s + 1/(1e-9s)))").parts, none, Scale {}) == [
     "Part  Placed  End   Value   Size          Exact, unscaled",
     "L1    series  high  300 mH  3x too large  3/10 H",
     "C2    shunt   high  2 pF    5x too small  1/500000000000 F",
@@ -43,7 +44,7 @@ test "each part says how far out of range it is, and which way" {
 }
 
 test "a part that's barely out of range is called that" {
-  expect parts_list(best("0.1000001s").parts, Scale {})[1]
+  expect parts_list(best("0.1000001s").parts, none, Scale {})[1]
     == "L1    series  high  100 mH  barely too large  1000001/10000000 H"
   expect last_line("0.1000001s")
     == "The worst part is barely out of range, and the spread of values is 1x."
@@ -62,8 +63,8 @@ test "however little a part is past a limit, what's printed says that it's past"
 
   parts = [Part { kind, placement: :series, value }]
   for (line, words) in [
-    (parts_list(parts, Scale {})[1], way),
-    (verdict(parts, Scale {}), "out of range"),
+    (parts_list(parts, none, Scale {})[1], way),
+    (verdict(parts, none, Scale {}), "out of range"),
   ] {
     (before, some(_)) = line.cut_text(" {words}") else panic("{line} doesn't say {words}")
     amount = before.words().last() else ""
@@ -81,4 +82,35 @@ test "the note names each scale that was given, and suggests one only when it's 
     == "Scaled from 1 rad/s to 7.012345 MHz."
   expect scale_note(best("s"), Scale {}) is some(note) and note.contains("scale it with --ohms")
   expect scale_note(best("0.1s"), Scale {}) is none
+}
+
+fn loaded(formula: Str) -> Ladder {
+  search.best_ladders(:loaded(Filter(parser.parse(formula), :both)), :both, Scale {}, 1)[0]
+}
+
+test "the load is listed last, and is out of range like any part" {
+  ladder = loaded("s/1000 + 19/2")
+  (wanted, size, worst) = each(
+    (Fraction(10), "practical", "Every part is practical"),
+    (Fraction(20), "2x too small", "The worst part is 2x out of range"),
+    (Fraction(100_001, 10_000), "barely too small", "The worst part is barely out of range"),
+  )
+  lines = describe(1, ladder, Scale { load: wanted }, shows_steps: false).lines().last_items(2)
+  expect lines[0].words().list().join(" ") == "R2 load - 9.5 ohm {size} 19/2 ohm"
+  expect lines[1] == "{worst}, and the spread of values is 1x."
+  expect (scale_note(ladder, Scale { load: wanted }) is none) == (size == "practical")
+}
+
+test "the continued fraction has the load as an impedance or an admittance, like the last part" {
+  formula = each("2s + 3/4", "1/(2s + 3/4)", "1/s + 1/(2/s + 5)", "1/(s + 1/(1/(2s) + 5))")
+  expect describe(1, loaded(formula), Scale {}, shows_steps: false).lines()[1] == "Z(s) = {formula}"
+}
+
+test "the steps end with a line for the load" {
+  expect describe(1, loaded("1/(2s + 3/4)"), Scale {}, shows_steps: true).lines().last_items(4) == [
+    "  Step 1, high end: divide the admittance 1/Z = (8s + 3) / 4",
+    "    quotient   2s, so shunt capacitor C1 = 2 F",
+    "    remainder  3 / 4",
+    "  What's left is Z = 4/3, so load R2 = 4/3 ohm",
+  ]
 }
