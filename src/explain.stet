@@ -1,6 +1,8 @@
 // Puts continued fractions, their division steps and the reason for a refusal, into words.
 import ./circuit { Part, Placement }
 import ./division { End, Obstacle, Step }
+import ./expansion { Ends }
+import ./filter { Failure }
 import ./formula { Formula }
 import ./fraction { Fraction }
 import ./reactance { Powers, Refusal }
@@ -30,6 +32,28 @@ pub fn refusal(impedance: Formula, reason: Refusal) -> Text {
   for passed in Test.all[..Int(failed)] { lines.push("  passed  {passed.rule}") }
   lines += ["  FAILED  {failed.rule}", "", details]
   lines.join("\n")
+}
+
+// Shows the steps that worked, and then the one that failed.
+pub fn loaded_refusal(impedance: Formula, ends: Ends, reason: filter.Refusal) -> Text {
+  proved require reason.is_true_of(impedance, ends)
+
+  :step_failed(done, rest, failure) = reason
+    else return "An impedance that's just a number is a plain resistor, with no coils or capacitors."
+  heading = "This can't be built as a ladder of coils and capacitors with a load."
+  lines = steps(impedance, done) + failed_loaded_step(done.size, rest, failure)
+  "{heading}\n\n{lines.join("\n")}"
+}
+
+fn failed_loaded_step(index: Int, rest: Formula, failure: Failure) -> List<Text> {
+  why: Text = match failure {
+    :negative_part(part) => return failed_step(index, rest, :negative(part))
+    :negative_load => "no load has a negative value."
+    :no_pole => "it isn't a resistor, and goes like s or 1/s at neither end."
+    :forbidden_end(end) => "its next part is at the {end.name} end. Try --ends both."
+  }
+
+  ["  Step {index + 1}: what's left is Z = {rest.without_common_term()}", "    FAILED: {why}"]
 }
 
 table powers_text(powers: Powers) -> Str {

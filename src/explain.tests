@@ -1,3 +1,4 @@
+import ./filter { Filter }
 import ./parser
 import ./reactance { Reactance }
 
@@ -129,4 +130,35 @@ test "of several tests that would fail, the first is shown" {
   expect explained("-s^3 + 1/s^3").contains("FAILED  At high frequencies")
   expect explained("-s + 1/s^3").contains("FAILED  At low frequencies")
   expect explained("50").contains("The top has only even powers, and the bottom has only even")
+}
+
+fn explained_with_load(formula: Str, ends: Ends = :both) -> Text {
+  impedance = parser.parse(formula)
+  _ = Filter(impedance, ends) catch reason { return loaded_refusal(impedance, ends, reason) }
+  "it can be built"
+}
+
+test "a loaded refusal takes the high end first, and can blame a part at the low end" {
+  expect explained_with_load("s + 1 - 2/s") == """
+    This can't be built as a ladder of coils and capacitors with a load.
+
+      Step 1, high end: divide the impedance Z = (s^2 + s - 2) / s
+        quotient   s, so series coil L1 = 1 H
+        remainder  (s - 2) / s
+      Step 2, low end: divide the impedance Z = (s - 2) / s
+        quotient   -2/s, so series capacitor C2 = -1/2 F
+        FAILED: no capacitor has a negative value.
+    """
+}
+
+test "a loaded refusal says what's left, and why that's the end" {
+  expect explained_with_load("1/(s - 2)").lines().last_items(2)
+    == ["  Step 2: what's left is Z = (-1) / 2", "    FAILED: no load has a negative value."]
+  expect explained_with_load("-5").lines().last_items(2)
+    == ["  Step 1: what's left is Z = -5", "    FAILED: no load has a negative value."]
+  expect explained_with_load("s + 1", :low).lines().last_items(2) == [
+    "  Step 1: what's left is Z = s + 1",
+    "    FAILED: its next part is at the high end. Try --ends both.",
+  ]
+  expect explained_with_load(each("50", "1/2", "-3/(-4)")).contains("is a plain resistor")
 }
