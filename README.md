@@ -38,6 +38,7 @@ can't be built, try `out/ladder '(s^2 + 1)(s^2 + 2) / s(s^2 + 4)'`.
 |-|-|
 | `--ohms R` | Scales from 1 ohm to R, such as `50` or `1.2k` |
 | `--hertz F` | Scales from 1 rad/s to F hertz, such as `440` or `7.1M` |
+| `--load R` | Lets a ladder end in a resistor, and rates that against R real ohms |
 | `--top N`, `--all` | Shows the best N ladders (10 by default), or all of them |
 | `--ends high`, `--ends low` | Peels from one end only, which gives Cauer's first or second form |
 | `--steps` | Shows each division, with its quotient and remainder |
@@ -63,10 +64,32 @@ An exponent after `^`, `e` or `E` may be 999 at most, with either sign, and so m
 is limited: `s^999 * s^999` is read, though its first line of output can't be entered again, and
 powers of powers, such as `((s + 1)^999)^999`, may still take too long or run out of memory.
 
+## Filters that end in a load
+A filter that drives a resistor is refused unless you give `--load`:
+
+    $ out/ladder '(2s^3 + 2s^2 + 2s + 1) / (2s^2 + 2s + 1)' --load 50 --ohms 50 --hertz 7.1M
+    …
+         L1        C2        L3        R4
+      1.121 uH  896.6 pF  1.121 uH   50 ohm
+    o---UUUU-------+--------UUUU-------+
+                   |                   |
+                  ===                 [R]
+                   |                   |
+    o--------------+-------------------+
+
+Each step takes a whole pole, at an end where what's left goes like s or 1/s, until a number above
+zero is left. That's the load. The formula decides it, `--ohms` scales it and `--hertz` doesn't. The R
+that you give is written as for `--ohms`, and only counts in the ranking.
+
+Low-pass, high-pass and band-pass filters all work. Resonant traps don't, so nor do elliptic or
+band-stop filters. A low-pass filter has one ladder, from the high end, and a high-pass filter has one
+from the low end. A band-pass filter needs both ends, and its ladders can have very different loads.
+
 ## Ranking
 Coils from 100 nH to 100 mH are practical, and so are capacitors from 10 pF to 10 uF. The best ladder
 is the one whose worst part is least out of range after scaling. A tie goes to the smaller *spread*,
-which is the largest coil over the smallest, times the same for the capacitors.
+which is the largest coil over the smallest, times the same for the capacitors. A scaled load is
+practical from 0.95 to 1.05 times `--load`. It can be the worst part, but doesn't count in the spread.
 
 Ranking usually takes a moment, but the number of ladders triples with every two parts, and long
 coefficients slow every step. With 16-digit coefficients it can take two seconds for 16 parts, half a

@@ -66,6 +66,7 @@ fn resistance(top: Powers, bottom: Powers) -> Text {
   """
     The top has {powers_text(top)}, and the bottom has {powers_text(bottom)}.
     So Z has a real part, a resistance, which coils and capacitors never have.
+    If it's a filter that ends in a resistor, try --load.
     """
 }
 

@@ -95,6 +95,7 @@ test "a test that fails comes after those that passed" {
 
     The top has both even and odd powers, and the bottom has only odd powers.
     So Z has a real part, a resistance, which coils and capacitors never have.
+    If it's a filter that ends in a resistor, try --load.
     """
   expect explained("s^3 + s").contains("FAILED  At high frequencies")
   expect explained("s^3 + s").contains("At high frequencies, Z goes like s^3.")

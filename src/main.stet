@@ -6,6 +6,7 @@ import printf
 import ./circuit { folded }
 import ./expansion { Ends }
 import ./explain
+import ./filter { Filter }
 import ./formula { Formula }
 import ./fraction { Fraction }
 import ./grammar
@@ -24,6 +25,7 @@ data Options {
   formula: cli.AnyText,
   ohms: Text?,         // scale from 1 ohm to this, such as 50 or 1.2k
   hertz: Text?,        // scale from 1 rad/s to this, such as 7.1M
+  load: Text?,         // let a ladder end in a resistor, and rate it against this many real ohms
   ends: Ends = :both,  // which frequency ends to peel parts from
   top: Count = 10,     // how many ladders to show
   all: Bool,           // show every ladder, whatever --top says
@@ -31,7 +33,11 @@ data Options {
 }
 
 Options is cli.Cli {
-  formula as "FORMULA", ohms as "--ohms R", hertz as "--hertz F", ends as "--ends"
+  formula as "FORMULA",
+  ohms as "--ohms R",
+  hertz as "--hertz F",
+  load as "--load R",
+  ends as "--ends"
 }
 
 type Count = Int where it >= 1
@@ -47,6 +53,12 @@ claim before report.describe(_, shown, _, _) {
 claim before explain.refusal(impedance, reason) {
   reason.is_true_of(impedance) and any cli.read<Options>(_, _, _, _, _) returned options {
     has_value_of(options.formula.text(), impedance)
+  }
+}
+
+claim before explain.loaded_refusal(impedance, ends, reason) {
+  reason.is_true_of(impedance, ends) and any cli.read<Options>(_, _, _, _, _) returned options {
+    has_value_of(options.formula.text(), impedance) and ends == options.ends
   }
 }
 
@@ -96,6 +108,7 @@ fn Options.scale(self) -> Scale {
   Scale {
     ohms: read_amount(@ohms, "--ohms has to be a number above zero, such as 50 or 1.2k"),
     hertz: read_amount(@hertz, "--hertz has to be a number above zero, such as 440 or 7.1M"),
+    load: read_amount(@load, "--load has to be a number above zero, such as 50 or 1.2k"),
   }
 }
 
@@ -106,9 +119,9 @@ const many_ladders = Integer.from_int(10_000)
 fn print_ladders(buildable: Buildable, options: Options, scale: Scale) {
   total = search.count_ladders(buildable, options.ends)
   if total.compare(many_ladders) > 0 {
-    io.print_error(
-      "ladder: ranking {total} ladders may take very long. --ends high or low gives one quickly."
-    )
+    // A filter that has more than one ladder needs both ends.
+    advice = if buildable is :lossless(_) { " --ends high or low gives one quickly." } else { "" }
+    io.print_error("ladder: ranking {total} ladders may take very long.{advice}")
   }
 
   limit: Int? = if options.all { none } else { options.top }
@@ -120,12 +133,7 @@ fn print_ladders(buildable: Buildable, options: Options, scale: Scale) {
   }
 }
 
-fn main() -> u8 {
-  options = cli.read<Options>("ladder") catch e { return cli.report(e) }
-  scale = options.scale() catch e { return cli.report(e) }
-  written = options.formula.text()
-  impedance = parser.parse(written) catch e { return report_syntax_error(written, e) }
-  Console.print("Z(s) = {impedance}\n")
+fn build_lossless(impedance: Formula, options: Options, scale: Scale) -> u8 {
   reactance = Reactance(impedance) catch refusal {
     Console.print(explain.refusal(impedance, refusal))
     return cannot_be_built
@@ -133,4 +141,28 @@ fn main() -> u8 {
 
   print_ladders(:lossless(reactance), options, scale)
   0
+}
+
+fn build_loaded(impedance: Formula, options: Options, scale: Scale) -> u8 {
+  filter = Filter(impedance, options.ends) catch refusal {
+    Console.print(explain.loaded_refusal(impedance, options.ends, refusal))
+    return cannot_be_built
+  }
+
+  print_ladders(:loaded(filter), options, scale)
+  0
+}
+
+fn main() -> u8 {
+  options = cli.read<Options>("ladder") catch e { return cli.report(e) }
+  scale = options.scale() catch e { return cli.report(e) }
+  written = options.formula.text()
+  impedance = parser.parse(written) catch e { return report_syntax_error(written, e) }
+  Console.print("Z(s) = {impedance}\n")
+  if scale.load is not none {
+    if reactance.has_resistance(impedance) { return build_loaded(impedance, options, scale) }
+    io.print_error("ladder: this formula has no resistance, so there's no load for --load to rate.")
+  }
+
+  build_lossless(impedance, options, scale)
 }
