@@ -26,16 +26,16 @@ pub fn parse(text: Str) -> Fraction? {
   none
 }
 
-type DigitCount = Int where it >= 3
+type DigitCount = Int where it >= 2
 
 // The first of `digits` stands for 10^exponent.
 data Rounded { digits: Text, exponent: Int }
 
-fn rounded(value: Fraction, digit_count: DigitCount) -> Rounded {
+fn rounded(value: Fraction, digit_count: DigitCount, rounding: Round = :half_up) -> Rounded {
   guess = "{value.top}".size - "{value.bottom}".size
   exponent = if value.is_below(power_of_ten(guess)) { guess - 1 } else { guess }
   shifted = value.times(power_of_ten(digit_count - 1 - exponent))
-  digits = "{shifted.top.div_rounded(shifted.bottom, :half_up) else panic("a bottom isn't zero")}"
+  digits = "{shifted.top.div_rounded(shifted.bottom, rounding) else panic("a bottom isn't zero")}"
 
   // Rounding 9.9999 up carries into one more digit.
   Rounded { digits, exponent: exponent + digits.size - digit_count }
@@ -44,6 +44,11 @@ fn rounded(value: Fraction, digit_count: DigitCount) -> Rounded {
 fn Rounded.with_point_after(self, whole_digits: Int) -> Text {
   if whole_digits >= @digits.size { return @digits.pad_end(whole_digits, '0') }
   "{@digits[..whole_digits]}.{@digits[whole_digits..]}".without_trailing_zeros()
+}
+
+fn Rounded.plain(self) -> Text {
+  if @exponent >= 0 { return @with_point_after(@exponent + 1) }
+  "0.{"0".repeat(-@exponent - 1)}{@digits}".without_trailing_zeros()
 }
 
 fn Rounded.scientific(self) -> Text { "{@with_point_after(1)}e{@exponent}" }
@@ -65,4 +70,9 @@ pub fn factor(value: Fraction) -> Text {
   }
 
   "{written}x"
+}
+
+// Writes a share as a percentage such as "0.0046%", rounded up to two digits.
+pub fn percentage(share: Fraction) -> Text {
+  "{rounded(share.times(Fraction(100)), 2, :up).plain()}%"
 }

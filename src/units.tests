@@ -33,3 +33,17 @@ test "what's written is within half of its last digit" (top: Whole, bottom: Whol
   expect written.over(value).is_below(Fraction(100_051, 100_000))
   expect value.over(written).is_below(Fraction(100_051, 100_000))
 }
+
+test "a percentage is rounded up to two digits" {
+  expect percentage(Fraction(46, 1_000_000)) == "0.0046%"
+  expect percentage(Fraction(4_600_001, 100_000_000_000)) == "0.0047%"
+  expect percentage(Fraction(991, 1_000_000)) == "0.1%"
+  expect percentage(Fraction(1, 1000)) == "0.1%"
+  expect percentage(power_of_ten(-14).over(Fraction(3))) == "0.00000000000034%"
+}
+
+test "a percentage is never below the share, or a tenth above it" (top: Whole, bottom: Whole) {
+  share = Fraction(top, bottom)
+  written = parse(percentage(share).replace("%", "e-2")) else panic("it should read back")
+  expect not written.is_below(share) and written.over(share).is_below(Fraction(11, 10))
+}

@@ -1,0 +1,61 @@
+// How far one formula is from another, once each bottom's highest coefficient is made 1.
+import big { Integer }
+import ./formula { Formula }
+import ./fraction { Fraction }
+import ./quotient { Quotient }
+
+spec fn all_coefficients(formula: Formula) -> [Integer] {
+  formula.top.coefficients + formula.bottom.coefficients
+}
+
+// The coefficient at this place in `all_coefficients`, over the bottom's highest.
+spec fn normalized(formula: Formula, at: Int) -> Quotient {
+  (some(own), some(highest)) = (all_coefficients(formula).get(at), all_coefficients(formula).last())
+    else return quotient.whole(0)
+  Quotient { top: own.value(), bottom: highest.value() }
+}
+
+// The size of the other's coefficient minus mine, over the size of mine.
+spec fn gap(mine: Formula, other: Formula, at: Int) -> Quotient {
+  opaque
+
+  (own, theirs) = (normalized(mine, at), normalized(other, at))
+  Quotient {
+    top: (theirs.top * own.bottom - own.top * theirs.bottom).abs(),
+    bottom: (own.top * theirs.bottom).abs(),
+  }
+}
+
+// The tops are as long as each other and so are the bottoms, and `share` is the largest gap. If
+// it's below 1, they have the same powers of s.
+pub spec fn is_distance(mine: Formula, other: Formula, share: Quotient) -> Bool {
+  opaque
+
+  size = all_coefficients(mine).size
+  mine.top.coefficients.size == other.top.coefficients.size
+    and mine.bottom.coefficients.size == other.bottom.coefficients.size
+    and (every at in 0..size {
+      gap(mine, other, at).top == 0 or gap(mine, other, at).is_at_most(share)
+    })
+    and (any at in 0..size { gap(mine, other, at).equals(share) })
+}
+
+// Returns the largest difference in a coefficient, as a share of mine. It's none if they have
+// different powers of s, or no difference. Both have to be in lowest terms.
+pub fn between(mine: Formula, other: Formula) -> Fraction? {
+  claim if result is some(share) { is_distance(mine, other, share.exact()) }
+
+  if mine.top.coefficients.size != other.top.coefficients.size { return none }
+  if mine.bottom.coefficients.size != other.bottom.coefficients.size { return none }
+  others = other.top.coefficients + other.bottom.coefficients
+  var largest: Fraction? = none
+  for at, coefficient in mine.top.coefficients + mine.bottom.coefficients {
+    if coefficient.is_zero() != others[at].is_zero() { return none }
+    own = coefficient.mul(other.bottom.highest_coefficient())
+    theirs = others[at].mul(mine.bottom.highest_coefficient())
+    share = Fraction.of(theirs.sub(own).abs(), own.abs()) else continue
+    largest = if largest is some(before) { before.max(share) } else { share }
+  }
+
+  largest
+}
