@@ -126,7 +126,7 @@ pub fn End.can_peel(self, formula: Formula) -> Bool {
 }
 
 // A part that blocks current at that end has to be in series, and one that shorts it is a shunt.
-table placement_of(kind: Kind, end: End) -> Placement {
+pub table placement_of(kind: Kind, end: End) -> Placement {
   :coil      | :high => :series
   :capacitor | :low  => :series
   _          | _     => :shunt
