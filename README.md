@@ -85,6 +85,24 @@ Low-pass, high-pass and band-pass filters all work. Resonant traps don't, so nor
 band-stop filters. A low-pass filter has one ladder, from the high end, and a high-pass filter has one
 from the low end. A band-pass filter needs both ends, and its ladders can have very different loads.
 
+### Rounded coefficients
+Most formulas from tables don't divide out exactly. They're refused, and never rounded for you, but a
+nearby formula is suggested after the steps, ready to enter with the same options:
+
+    Rounding may be the cause. This formula is within 0.0059% of yours, and can be built:
+    Z(s) = 0.61803s + 1/(1.618s + 1/(2s + 1/(1.618s + 1/(0.61803s + 1))))
+
+In lowest terms, and with each bottom's highest coefficient made 1, it has the same powers of s as
+yours, and no coefficient differs from yours by over 0.1% of yours. The percentage is the largest such
+difference, rounded up to two significant digits.
+
+It needn't be the nearest, and isn't always found. It is found for Butterworth and 0.5 dB Chebyshev
+filters with five-digit coefficients: low-pass and high-pass of up to seven parts, and band-pass of up
+to six whose bandwidth is at least a tenth of the center frequency. Others are often found too, but
+none is looked for with more than 20 parts, or given if a value would need an exponent over 999. One
+that's only just within 0.1% may be missed. A narrow band-pass filter's response can move by far more
+than its coefficients do, so enter all the digits that you have.
+
 ## Ranking
 Coils from 100 nH to 100 mH are practical, and so are capacitors from 10 pF to 10 uF. The best ladder
 is the one whose worst part is least out of range after scaling. A tie goes to the smaller *spread*,

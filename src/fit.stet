@@ -85,7 +85,7 @@ data Logs { top: List<F64>, bottom: List<F64> }
 
 const log_of_zero = -F64.infinity()
 
-fn Logs.inverse(self) -> Logs { Logs { top: @bottom, bottom: @top } }
+fn Logs.inverse(take self) -> Logs { Logs { top: @bottom, bottom: @top } }
 
 // Every part starts with the formula's own impedance at the middle of its frequencies, and so does
 // the load, which is last.

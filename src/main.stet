@@ -17,6 +17,7 @@ import ./reactance { Reactance }
 import ./report
 import ./scale { Scale }
 import ./search { Buildable }
+import ./suggestion
 import ./units
 
 // Turns an impedance formula in s, such as "(s^4 + 10s^2 + 9) / (s^3 + 4s)", into ladders of coils
@@ -59,6 +60,15 @@ claim before explain.refusal(impedance, reason) {
 claim before explain.loaded_refusal(impedance, ends, reason) {
   reason.is_true_of(impedance, ends) and any cli.read<Options>(_, _, _, _, _) returned options {
     has_value_of(options.formula.text(), impedance) and ends == options.ends
+  }
+}
+
+// A suggestion is near that formula, and is built with the same --ends.
+claim before suggestion.describe(shown) {
+  any cli.read<Options>(_, _, _, _, _) returned options {
+    any parser.parse(written) returned entered {
+      written == options.formula.text() and shown.is_true_of(entered, options.ends)
+    }
   }
 }
 
@@ -146,6 +156,10 @@ fn build_lossless(impedance: Formula, options: Options, scale: Scale) -> u8 {
 fn build_loaded(impedance: Formula, options: Options, scale: Scale) -> u8 {
   filter = Filter(impedance, options.ends) catch refusal {
     Console.print(explain.loaded_refusal(impedance, options.ends, refusal))
+    if suggestion.find(impedance, options.ends) is some(found) {
+      Console.print("\n{suggestion.describe(found)}")
+    }
+
     return cannot_be_built
   }
 

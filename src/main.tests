@@ -477,3 +477,17 @@ test "the options choose among a filter's ladders too" with scenarios {
     expect run_command("'1/s + 1' --load 1 --ends low") == run_command("'1/s + 1' --load 1")
   })
 }
+
+test "rounded coefficients are refused, and the formula that's suggested is built" with scenarios {
+  bottom = "3.2361s^4 + 5.2361s^3 + 5.2361s^2 + 3.2361s + 1"
+  with_tool(() => {
+    refused = run_command("'(2s^5 + {bottom}) / ({bottom})' --load 1")
+    expect refused.exit_code == 1 and refused.stderr == ""
+    [failed, blank, distance, line] = refused.stdout.lines().last_items(4) else panic("too short")
+    expect failed.starts_with("    FAILED: ") and blank == ""
+    expect distance
+      == "Rounding may be the cause. This formula is within 0.0059% of yours, and can be built:"
+    expect line == "Z(s) = 0.61803s + 1/(1.618s + 1/(2s + 1/(1.618s + 1/(0.61803s + 1))))"
+    expect run_command("'{line}' --load 1").stdout.contains("1 ladder of 5 parts and a load.")
+  })
+}

@@ -72,6 +72,12 @@ pub fn factor(value: Fraction) -> Text {
   "{written}x"
 }
 
+// Writes a number that a formula can have in it, such as "0.618" or "4.7e-9".
+pub fn decimal(value: Fraction, digit_count: DigitCount) -> Text {
+  number = rounded(value, digit_count)
+  if -3 <= number.exponent <= 5 { number.plain() } else { number.scientific() }
+}
+
 // Writes a share as a percentage such as "0.0046%", rounded up to two digits.
 pub fn percentage(share: Fraction) -> Text {
   "{rounded(share.times(Fraction(100)), 2, :up).plain()}%"

@@ -34,6 +34,13 @@ test "what's written is within half of its last digit" (top: Whole, bottom: Whol
   expect value.over(written).is_below(Fraction(100_051, 100_000))
 }
 
+test "a decimal has an exponent only if it would be long" {
+  expect decimal(Fraction(2, 3000), 5) == "6.6667e-4"
+    and decimal(Fraction(2, 300), 5) == "0.0066667"
+  expect decimal(Fraction(999_994), 5) == "999990" and decimal(Fraction(999_995), 5) == "1e6"
+  expect decimal(Fraction(3, 2), 5) == "1.5"
+}
+
 test "a percentage is rounded up to two digits" {
   expect percentage(Fraction(46, 1_000_000)) == "0.0046%"
   expect percentage(Fraction(4_600_001, 100_000_000_000)) == "0.0047%"

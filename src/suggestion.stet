@@ -1,0 +1,81 @@
+// Looks for a formula that's near a refused one, and can be built. The fit proposes one, and an
+// exact check of the very line that's to be printed decides.
+import ./distance { is_distance }
+import ./division
+import ./expansion { Ends }
+import ./explain
+import ./filter { Filter }
+import ./fit { Guess }
+import ./formula { Formula }
+import ./fraction { Fraction }
+import ./parser
+import ./quotient { Quotient }
+import ./reactance
+import ./units
+
+// `distance` is the largest difference in a coefficient, as a share of the refused formula's.
+pub data Suggestion { line: Text, distance: Fraction }
+
+const furthest = Fraction(1, 1000)
+
+// The line is built when it's entered, and is as near as stated, which is within 0.1%.
+pub spec fn Suggestion.is_true_of(self, refused: Formula, ends: Ends) -> Bool {
+  built_formula(@line, ends) is some(suggested)
+    and is_distance(refused, suggested, @distance.exact())
+    and @distance.exact().is_at_most(Quotient { top: 1, bottom: 1000 })
+}
+
+// The formula has to be in lowest terms.
+pub fn find(refused: Formula, ends: Ends) -> Suggestion? {
+  require not refused.is_zero()
+  claim if result is some(found) { found.is_true_of(refused, ends) }
+
+  for shape in fit.shapes(refused) {
+    guess = fit.closest(refused, shape) else continue
+
+    // Five digits are easier to read, but may take a fit that's only just near enough too far.
+    for digit_count in [5, 9] {
+      line = written(guess, digit_count)
+      if checked(line, refused, ends) is some(found) { return found }
+    }
+  }
+
+  none
+}
+
+fn checked(line: Str, refused: Formula, ends: Ends) -> Suggestion? {
+  claim if result is some(found) { found.is_true_of(refused, ends) }
+
+  share = try distance.between(refused, try built_formula(line, ends))
+  if furthest.is_below(share) { none } else { Suggestion { line, distance: share } }
+}
+
+// Does what main does with this formula and --load, and returns none if that finds no filter.
+fn built_formula(line: Str, ends: Ends) -> Formula? {
+  formula = parser.parse(line) catch _ { return none }
+  if not reactance.has_resistance(formula) { return none }
+  _ = Filter(formula, ends) catch _ { return none }
+  formula
+}
+
+// A continued fraction stays exact with rounded values. Multiplied out, it would need the digits of
+// all of them in each coefficient.
+fn written(guess: Guess, digit_count: Int) -> Text {
+  var terms = guess.parts.map(part => {
+    value = units.decimal(part.value, digit_count)
+    (part.placement, if division.end_of(part) == :high { "{value}s" } else { "1/({value}s)" })
+  })
+
+  load = units.decimal(guess.load, digit_count)
+  last = guess.parts[guess.parts.size - 1].placement
+  terms.push((last, if last == :series { load } else { "1/{load}" }))
+  "Z(s) = {explain.nested(terms)}"
+}
+
+pub fn describe(suggestion: Suggestion) -> Text {
+  share = units.percentage(suggestion.distance)
+  """
+    Rounding may be the cause. This formula is within {share} of yours, and can be built:
+    {suggestion.line}
+    """
+}
