@@ -1,0 +1,163 @@
+#!/usr/bin/env python3
+"""Runs handbook filters through the built program, and checks what it prints with Python's own
+fractions: the suggestions for rounded coefficients, and the ladders with their loads."""
+import itertools
+import math
+import os
+import re
+import subprocess
+from fractions import Fraction
+
+ROW = re.compile(r"^([LCR])\d+ +(series|shunt|load) .*  (\S.*?)  +(\S+) (?:H|F|ohm)$", re.MULTILINE)
+PRACTICAL = dict(L=("100e-9", "100e-3"), C=("10e-12", "10e-6"))
+
+
+def run(formula, *options):
+    command = [os.environ["PROGRAM"], formula, *options]
+    return subprocess.run(command, capture_output=True, text=True)
+
+
+def folded(parts, load):
+    """The top's and the bottom's coefficients from the constants up, with the last one made 1.
+    A part is a letter, a placement and a value."""
+    top, bottom = [load], [1]
+    for letter, placement, value in reversed(parts):
+        if placement == "shunt":
+            top, bottom = bottom, top
+        if (letter == "L") == (placement == "series"):
+            added = [0] + [value * each for each in bottom]
+        else:
+            added, top, bottom = [each / value for each in bottom], [0] + top, [0] + bottom
+        top = [a + b for a, b in itertools.zip_longest(top, added, fillvalue=0)]
+        if placement == "shunt":
+            top, bottom = bottom, top
+    return normalized(top, bottom)
+
+
+def normalized(top, bottom):
+    return [[each / bottom[-1] for each in side] for side in (top, bottom)]
+
+
+def written(sides, number=str):
+    sums = [" + ".join(f"({number(c)})s^{k}" for k, c in enumerate(side) if c) for side in sides]
+    return "({}) / ({})".format(*sums)
+
+
+def read_ladder(text):
+    """Returns the parts, the load, and what the column Size says of the load."""
+    *rows, (letter, placement, size, load) = ROW.findall(text)
+    assert (letter, placement) == ("R", "load"), text
+    parts = [(letter, placement, Fraction(value)) for letter, placement, _, value in rows]
+    assert Fraction(load) > 0 and all(value > 0 for _, _, value in parts), text
+    return parts, Fraction(load), size
+
+
+def butterworth(order):
+    return [2 * math.sin((2 * k + 1) * math.pi / (2 * order)) for k in range(order)], 1
+
+
+def chebyshev(order):
+    """With 0.5 dB of ripple. An even order has a load other than 1."""
+    beta = -math.log(math.tanh(0.5 * math.log(10) / 40))
+    gamma, a = math.sinh(beta / (2 * order)), butterworth(order)[0]
+    values = [a[0] / gamma]
+    for k in range(1, order):
+        values.append(a[k - 1] * a[k] / (gamma**2 + math.sin(k * math.pi / order) ** 2) / values[-1])
+    return values, 1 if order % 2 else math.tanh(beta / 4) ** -2
+
+
+def handbook_filter(family, order, band, first, ohms=1, center=1):
+    """`band` is "low", "high", or a band-pass filter's bandwidth over its center frequency."""
+    values, load = family(order)
+    parts = []
+    for k, value in enumerate(values):
+        in_series = (k % 2 == 0) == (first == "series")
+        placement, (high, low) = ("series", "LC") if in_series else ("shunt", "CL")
+        value *= (ohms if in_series else 1 / ohms) / (1 if band in ("low", "high") else band)
+        if band != "high":
+            parts.append((high, placement, value / center))
+        if band != "low":
+            parts.append((low, placement, 1 / (value * center)))
+    return parts, ohms * (1 / load if in_series else load)
+
+
+def check_suggestion(parts, load, factor=1):
+    """Returns whether the rounded formula was refused, as nearly all are."""
+    sides = [[Fraction(f"{each * factor:.4e}") for each in side] for side in folded(parts, load)]
+    formula = written(sides)
+    refused = run(formula, "--load=50")
+    if refused.returncode == 0:
+        return False
+
+    *_, distance, line = refused.stdout.splitlines()
+    assert refused.returncode == 1 and line.startswith("Z(s) = "), formula
+    assert len(line) <= 300 or len(parts) > 7, line
+    built = run(line, "--load=50", "--top=1")
+    assert built.returncode == 0, line
+
+    mine, theirs = normalized(*sides), folded(*read_ladder(built.stdout)[:2])
+    assert [[c != 0 for c in side] for side in mine] == [[c != 0 for c in side] for side in theirs]
+    percent = 100 * max(abs(b / a - 1) for a, b in zip(sum(mine, []), sum(theirs, [])) if a)
+    last_digit = Fraction(1, 100)
+    while percent < 10 * last_digit:
+        last_digit /= 10
+    stated = Fraction(re.search(r"within (\S+)% of yours", distance).group(1))
+    assert stated == math.ceil(percent / last_digit) * last_digit <= Fraction(1, 10), formula
+    return True
+
+
+def check_ladders(parts, load, count):
+    """Every ladder folds back exactly, its load is rated against 75 ohms, and the best are first."""
+    formula = folded(parts, load)
+    options = [written(formula), "--load=75", "--ohms=50", "--hertz=7.1M"]
+    printed = run(*options, "--all").stdout.split("\nLadder ")[1:]
+    order, seen = [], set()
+    for text in printed:
+        found, found_load, size = read_ladder(text)
+        assert folded(found, found_load) == formula, text
+        seen.add(tuple(frozenset(same) for _, same in itertools.groupby(found, lambda p: p[1])))
+
+        real = 50 * found_load
+        excess, way = max((Fraction("71.25") / real, "small"), (real / Fraction("78.75"), "large"))
+        assert size == "practical" if excess <= 1 else size.endswith(f"too {way}"), text
+        excess, spread = max(excess, 1), 1
+        for letter, factor in [("L", 50), ("C", Fraction(1, 50))]:
+            scale = factor / (Fraction(math.tau) * 7_100_000)
+            values = [value * scale for own, _, value in found if own == letter]
+            smallest, largest = map(Fraction, PRACTICAL[letter])
+            excess = max(excess, smallest / min(values), max(values) / largest)
+            spread *= max(values) / min(values)
+        order.append((excess, spread))
+    assert len(printed) == len(seen) == count and order == sorted(order)
+
+    best = run(*options).stdout.split("\nLadder ")[1:]
+    assert [text.strip() for text in best] == [text.strip() for text in printed[:10]]
+
+
+def exact_band_pass(order):
+    parts, _ = handbook_filter(chebyshev, order, 0.5, "series")
+    return [(letter, placement, Fraction(f"{value:.2}")) for letter, placement, value in parts]
+
+
+shapes = [(order, band) for order in range(1, 8) for band in ("low", "high")]
+shapes += [(order, band) for order in (1, 2, 3) for band in (0.1, 0.11, 0.15, 0.3, 1, 4)]
+refusals = sum(
+    check_suggestion(*handbook_filter(family, order, band, first, ohms, center), factor)
+    for family in (butterworth, chebyshev)
+    for order, band in shapes
+    for first in ("series", "shunt")
+    for ohms, center, factor in [(1, 1, 1), (1, 1, 1.9), (600, 0.7, 3), (50, math.tau * 7.1e6, 1)]
+)
+assert refusals > 300, refusals
+
+# These have the most parts that a suggestion is looked for with.
+assert check_suggestion(*handbook_filter(chebyshev, 20, "low", "shunt"))
+assert check_suggestion(*handbook_filter(butterworth, 10, 1, "series"))
+
+check_ladders(exact_band_pass(3), Fraction(3, 2), 7)
+check_ladders(exact_band_pass(6), Fraction(1), 141)
+
+# The warning of a long search doesn't recommend one end, which would be refused.
+long = run(written(folded(exact_band_pass(11), Fraction(1))), "--load=1", "--top=1")
+assert long.stderr == "ladder: ranking 25653 ladders may take very long.\n", long.stderr
+assert "1 of 25653 ladders of 22 parts and a load." in long.stdout
