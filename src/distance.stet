@@ -26,18 +26,21 @@ spec fn gap(mine: Formula, other: Formula, at: Int) -> Quotient {
   }
 }
 
+// `share` is the largest of the first `count` gaps.
+spec fn is_largest_gap(mine: Formula, other: Formula, count: Int, share: Quotient) -> Bool {
+  (every at in 0..count {
+    gap(mine, other, at).top == 0 or gap(mine, other, at).is_at_most(share)
+  }) and (any at in 0..count { gap(mine, other, at).equals(share) })
+}
+
 // The tops are as long as each other and so are the bottoms, and `share` is the largest gap. If
 // it's below 1, they have the same powers of s.
 pub spec fn is_distance(mine: Formula, other: Formula, share: Quotient) -> Bool {
   opaque
 
-  size = all_coefficients(mine).size
   mine.top.coefficients.size == other.top.coefficients.size
     and mine.bottom.coefficients.size == other.bottom.coefficients.size
-    and (every at in 0..size {
-      gap(mine, other, at).top == 0 or gap(mine, other, at).is_at_most(share)
-    })
-    and (any at in 0..size { gap(mine, other, at).equals(share) })
+    and is_largest_gap(mine, other, all_coefficients(mine).size, share)
 }
 
 // Returns the largest difference in a coefficient, as a share of mine. It's none if they have
@@ -50,10 +53,17 @@ pub fn between(mine: Formula, other: Formula) -> Fraction? {
   others = other.top.coefficients + other.bottom.coefficients
   var largest: Fraction? = none
   for at, coefficient in mine.top.coefficients + mine.bottom.coefficients {
+    invariant match largest {
+      none => every done in 0..at { gap(mine, other, done).top == 0 }
+      some(most) => is_largest_gap(mine, other, at, most.exact())
+    }
+
     if coefficient.is_zero() != others[at].is_zero() { return none }
     own = coefficient.mul(other.bottom.highest_coefficient())
     theirs = others[at].mul(mine.bottom.highest_coefficient())
-    share = Fraction.of(theirs.sub(own).abs(), own.abs()) else continue
+    difference = theirs.sub(own).abs()
+    prove gap(mine, other, at) == Quotient { top: difference.value(), bottom: own.value().abs() }
+    share = Fraction.of(difference, own.abs()) else continue
     largest = if largest is some(before) { before.max(share) } else { share }
   }
 

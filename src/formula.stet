@@ -44,6 +44,13 @@ pub fn Formula.as_resistor(self) -> Fraction? {
   if not @is_number() { return none }
   top = @top.coefficients[0]
   bottom = @bottom.coefficients[0]
+  prove every s: Int {
+    @at(s) == Quotient { top: top.value(), bottom: bottom.value() }
+  } by {
+    polynomial.constants_never_change(@top, s)
+    polynomial.constants_never_change(@bottom, s)
+  }
+
   if top.negative == bottom.negative { Fraction.of(top.abs(), bottom.abs()) } else { none }
 }
 

@@ -19,6 +19,11 @@ pub spec fn Polynomial.has_power(self, power: Int) -> Bool {
   0 <= power < @coefficients.size and @coefficients[power].value() != 0
 }
 
+pub proof fn constants_never_change(polynomial: Polynomial, s: Int) {
+  require polynomial.coefficients.size == 1
+  claim polynomial.at(s) == polynomial.coefficients[0].value()
+}
+
 pub fn Polynomial.zero() -> Polynomial {
   claim every s: Int { result.at(s) == 0 }
 

@@ -34,6 +34,8 @@ spec fn is_practical(part: Part, scale: Scale) -> Bool {
 
 // From 0.95 to 1.05 times the resistance that's to be driven.
 spec fn load_span(wanted: Fraction) -> Span {
+  claim result.smallest.is_at_most(result.largest)
+
   Span {
     smallest: wanted.exact().times(Quotient { top: 95, bottom: 100 }),
     largest: wanted.exact().times(Quotient { top: 105, bottom: 100 }),
@@ -155,7 +157,20 @@ fn load_range(wanted: Fraction) -> Range {
   claim result.smallest.exact().equals(load_span(wanted).smallest)
   claim result.largest.exact().equals(load_span(wanted).largest)
 
-  Range { smallest: wanted.times(Fraction(95, 100)), largest: wanted.times(Fraction(105, 100)) }
+  Range { smallest: percent_of(wanted, 95), largest: percent_of(wanted, 105) }
+}
+
+fn percent_of(value: Fraction, percent: Int) -> Fraction {
+  require percent > 0
+  claim result.exact().equals(value.exact().times(Quotient { top: percent, bottom: 100 }))
+
+  share = Fraction(percent, 100)
+  proof quotient.multiplying_equals(value.exact(), share.exact(), value.exact(), Quotient {
+    top: percent,
+    bottom: 100,
+  })
+
+  value.times(share)
 }
 
 // Each case holds how many times too small or too large the value is.
@@ -166,7 +181,18 @@ pub fn misfit(kind: Kind, value: Fraction) -> Misfit? { practical_range(kind).mi
 
 // Returns none for a load that's practical once it's scaled, or if no resistance is to be driven.
 pub fn load_misfit(load: Fraction, scale: Scale) -> Misfit? {
-  load_range(try scale.load).misfit(scale.resistance_of(load))
+  claim times_out(result).exact().equals(load_excess(load, scale))
+
+  wanted = try scale.load
+  range = load_range(wanted)
+  scaled = scale.resistance_of(load)
+  proof {
+    exact = load.exact().times(scale.level())
+    equal_values_are_as_far_out(range.exact(), load_span(wanted), scaled.exact(), exact)
+    sides_of_the_range(range.exact(), scaled.exact())
+  }
+
+  range.misfit(scaled)
 }
 
 fn Range.misfit(self, value: Fraction) -> Misfit? {
@@ -259,8 +285,9 @@ fn excess_of(kind: Kind, value: Fraction, scale: Scale) -> Fraction {
 
   scaled = scale.value_of(kind, value)
   proof {
-    equal_values_are_as_far_out(kind, scaled.exact(), value.exact().times(scale.factor(kind)))
-    sides_of_the_range(kind, scaled.exact())
+    span = practical_span(kind)
+    equal_values_are_as_far_out(span, span, scaled.exact(), value.exact().times(scale.factor(kind)))
+    sides_of_the_range(span, scaled.exact())
   }
 
   times_out(misfit(kind, scaled))

@@ -1,22 +1,20 @@
 // Lemmas for the claims in rating.stet.
 part of rating
 
-proof fn sides_of_the_range(kind: Kind, value: Quotient) {
-  require value.is_positive()
-
-  spec span = practical_span(kind)
+proof fn sides_of_the_range(span: Span, value: Quotient) {
+  require value.is_positive(), span.smallest.is_at_most(span.largest)
   claim span.smallest.is_at_most(value) == span.smallest.over(value).is_at_most(whole(1))
   claim value.is_at_most(span.largest) == value.over(span.largest).is_at_most(whole(1))
   claim span.smallest.is_at_most(value) or value.is_at_most(span.largest)
 }
 
-proof fn equal_values_are_as_far_out(kind: Kind, a: Quotient, b: Quotient) {
+proof fn equal_values_are_as_far_out(span: Span, same_span: Span, a: Quotient, b: Quotient) {
   require a.equals(b)
-  claim times_out_of_range(practical_span(kind), a)
-    .equals(times_out_of_range(practical_span(kind), b))
+  require span.smallest.equals(same_span.smallest), span.largest.equals(same_span.largest)
+  claim times_out_of_range(span, a).equals(times_out_of_range(same_span, b))
 
-  larger_is_further_up(kind, a, b)
-  larger_is_further_up(kind, b, a)
+  quotient.dividing_equals(span.smallest, a, same_span.smallest, b)
+  quotient.dividing_equals(a, span.largest, b, same_span.largest)
 }
 
 proof fn larger_is_further_up(kind: Kind, a: Quotient, b: Quotient) {
@@ -58,5 +56,14 @@ proof fn practical_parts_have_no_excess(part: Part, scale: Scale) {
   about is_practical(part, scale)
   claim is_practical(part, scale) == part_excess(part, scale).is_at_most(whole(1))
 
-  sides_of_the_range(part.kind, part.value.exact().times(scale.factor(part.kind)))
+  sides_of_the_range(practical_span(part.kind), part.value.exact().times(scale.factor(part.kind)))
+}
+
+proof fn practical_loads_have_no_excess(load: Fraction?, scale: Scale) {
+  about is_practical_load(load, scale)
+  claim is_practical_load(load, scale) == load_excess(load, scale).is_at_most(whole(1))
+
+  if load is some(ohms) and scale.load is some(wanted) {
+    sides_of_the_range(load_span(wanted), ohms.exact().times(scale.level()))
+  }
 }
