@@ -65,9 +65,7 @@ pub proof fn one_more_step(
 
   longer = done + [step]
   parts = done.map(each => each.part)
-  prove are_divisions(formula, ends, longer) by {
-    prove every index in 0..=done.size { longer[..index] == done[..index] }
-  }
+  prove are_divisions(formula, ends, longer)
 
   prove every s: Int {
     if s > 0 {

@@ -44,6 +44,8 @@ pub fn Formula.as_resistor(self) -> Fraction? {
   if not @is_number() { return none }
   top = @top.coefficients[0]
   bottom = @bottom.coefficients[0]
+
+  // Neither the top nor the bottom depends on s.
   prove every s: Int {
     @at(s) == Quotient { top: top.value(), bottom: bottom.value() }
   } by {

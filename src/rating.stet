@@ -358,6 +358,4 @@ pub proof fn more_parts_are_never_better(
     kind_spread(longer, :coil),
     kind_spread(longer, :capacitor),
   )
-  unfold spread_of(parts)
-  unfold spread_of(longer)
 }
