@@ -64,5 +64,8 @@ These are the program's own choices:
   follow the fraction. `1 / 0 s` gets neither, since it divides by zero either way.
 - A number can't directly follow another factor, so `s2` and `1 1/2` are refused.
 - An exponent that's too large is reported ahead of any other mistake in the formula.
+- A suggestion is a continued fraction with five-digit values, or nine-digit ones if five aren't near
+  enough. Of a band-pass filter's possible shapes, the one with the most even split of parts between
+  the two ends is tried first.
 - Parentheses can nest 1,999 deep.
 - A diagram that's wider than 80 columns goes on below, with `>` at the cut.

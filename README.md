@@ -59,10 +59,10 @@ catch every slip: `1/3 s` is still a third of s, which is a coil. A capacitor of
 Apart from that, factors side by side stay together, so `/ s(s^2 + 4)` divides by both, and so does
 `(s^2 + 1) / 3 s`. To divide by a term with a fraction in it, use parentheses, as in `/ (3/4 s)`.
 
-An exponent after `^`, `e` or `E` may be 999 at most, with either sign, and so may one in `--ohms` or
-`--hertz`. Its value counts, so `s^0001` is fine. A larger one is refused at once. Only what's written
-is limited: `s^999 * s^999` is read, though its first line of output can't be entered again, and
-powers of powers, such as `((s + 1)^999)^999`, may still take too long or run out of memory.
+An exponent after `^`, `e` or `E` may be 999 at most, with either sign, and so may one in `--ohms`,
+`--hertz` or `--load`. Its value counts, so `s^0001` is fine. A larger one is refused at once. Only
+what's written is limited: `s^999 * s^999` is read, though its first line of output can't be entered
+again, and powers of powers, such as `((s + 1)^999)^999`, may still take too long or run out of memory.
 
 ## Filters that end in a load
 A filter that drives a resistor is refused unless you give `--load`:
@@ -115,6 +115,10 @@ minute for 20, and several minutes for 24. At 30 it can be too long to wait for,
 `--ends high` and `--ends low` take a few seconds for 50 such parts, or for 100 with 4-digit
 coefficients. With 100 parts and 16 digits they can take minutes.
 
+A band-pass filter's load is only known once its ladder is finished, so if no load is practical, every
+ladder may have to be worked out. With five-digit parts that takes under a second for 20 of them, and
+about 15 seconds and half a gigabyte for 26. One end alone can't build it, so there's no quick way.
+
 ## What's proved, and what's tested
 The proofs are about exact values, from the text on the command line to the ladder or the refusal
 that's handed over to be printed. The printing itself is only tested. They cover runs that finish,
@@ -127,24 +131,34 @@ Proved, for every formula:
   number, unless that's written as in `3/4 s` and doesn't come straight after a `/`. An exponent
   doesn't count as the top number, so `s^2/4 s` is accepted, as s^2 over 4s.
 - **Exponents.** A formula is never accepted with an exponent over 999 written in it.
-- **Folding back.** Folding any offered ladder's exact values back up, by the series and parallel
-  laws, gives exactly the formula that was entered. The claims compare the two at each whole s from
-  1 to 2^63 - 1, which is far more points than two different formulas can share.
-- **No negative parts.** No part is negative or zero, before or after scaling.
+- **Folding back.** Folding any offered ladder's exact values back up, with its load if it has one, by
+  the series and parallel laws, gives exactly the formula that was entered. The claims compare the two
+  at each whole s from 1 to 2^63 - 1, which is far more points than two different formulas can share.
+- **No negative parts.** No part or load is negative or zero, before or after scaling.
 - **Refusals.** The formula, as it's shown after canceling, does fail the test that's named, and
   passes those before it. If a division fails, each step before it peels the right part off what
   the last one left, and their parts with the rest behind them fold back to that formula. The rest
   does give the negative part, or go like the power of s, that the refusal names.
+- **Refusals with a load.** The steps are true in the same way, and take the high end whenever it's
+  allowed and has a pole. What's left does give a negative part or load, or have no pole at either
+  end, or have one only at the end that `--ends` forbids. A plain resistor is a number above zero.
 - **Scaling.** At the new frequency, a scaled part's impedance is `--ohms` times what it was at
-  1 rad/s. That's exact for the constant that stands for 2 pi, which is only tested, to 14 digits.
-- **Rating.** A ladder's rating is its worst scaled part's excess and its spread, as defined under
-  Ranking, and it's in range just when every part is. Adding a part never improves a rating.
+  1 rad/s. That's exact for the constant that stands for 2 pi, which is only tested, to 14 digits. A
+  scaled load is `--ohms` times the exact one.
+- **Rating.** A ladder's rating is the excess of its worst scaled part or load, and its spread, as
+  defined under Ranking. It's in range just when every part and the load are. Adding a part or a load
+  never improves a rating.
 
 Checked on every run, where the program would stop if one were false:
 - No ladder is listed after a less practical one, or after an equally practical one that takes the
   high end later. It's proved that this check is enough.
 - Canceling a common factor leaves no remainder, and no step fails once a formula has passed the
-  tests.
+  tests, or been divided down to a load.
+
+Checked before a formula is suggested, which it isn't if the check fails:
+- The very line that's printed is read and divided down to a load, with the same `--ends`. It has the
+  same powers of s as yours, and is within 0.1%. It's proved that no suggestion skips this check, and
+  that the distance is exactly the largest difference.
 
 Only tested:
 - That every well-formed formula is accepted, that a division by zero is refused, and that the
@@ -154,11 +168,18 @@ Only tested:
 - That an exponent over 999 is pointed out at once, wherever it stands.
 - That every common factor is canceled, and that a formula which can be built is never refused. This
   is compared with Foster's theorem, and tried on random circuits.
+- That with `--load` and both ends, a ladder with one load is never refused, and that a formula with
+  no resistance is treated as it is without `--load`. The first is tried on random ladders of up to
+  12 parts.
+- That a suggestion is found and is short enough, that its percentage is rounded up, and that the
+  command builds what the check passed. test/filters.py tries hundreds of Butterworth and Chebyshev
+  filters, and enters each suggestion again.
 - That no ladder is missed or listed twice, that those shown are the best of all, and that their
   count is right. This is compared with trying every choice of ends for up to 10 parts, and with
-  the expected count for up to 16.
-- The options, including the prefixes and exponents of `--ohms` and `--hertz`, and the divisions that
-  `--steps` shows.
+  the expected count for up to 16. With a load, those are 8 and 12 parts.
+- The options, including the prefixes and exponents of `--ohms`, `--hertz` and `--load`, and the
+  divisions that `--steps` shows.
 - All printing: formulas, continued fractions, diagrams, values rounded to four digits, the figures
   under a ladder, and a refusal's wording and step numbers. test/fold_back.py reads the diagrams,
   parts lists, figures, steps and order back from the built program, and checks them in Python.
+  test/filters.py does that for loaded ladders' parts lists and order.
