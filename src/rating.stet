@@ -176,8 +176,22 @@ fn percent_of(value: Fraction, percent: Int) -> Fraction {
 // Each case holds how many times too small or too large the value is.
 pub type Misfit = too_small(Fraction) | too_large(Fraction)
 
+spec fn Span.has_misfit(self, value: Quotient, found: Misfit?) -> Bool {
+  match found {
+    none => @smallest.is_at_most(value) and value.is_at_most(@largest)
+    some(:too_small(times)) =>
+      not @smallest.is_at_most(value) and times.exact().equals(@smallest.over(value))
+    some(:too_large(times)) =>
+      not value.is_at_most(@largest) and times.exact().equals(value.over(@largest))
+  }
+}
+
 // Returns none for a practical value, in real henries or farads.
-pub fn misfit(kind: Kind, value: Fraction) -> Misfit? { practical_range(kind).misfit(value) }
+pub fn misfit(kind: Kind, value: Fraction) -> Misfit? {
+  claim practical_span(kind).has_misfit(value.exact(), result)
+
+  practical_range(kind).misfit(value)
+}
 
 // Returns none for a load that's practical once it's scaled, or if no resistance is to be driven.
 pub fn load_misfit(load: Fraction, scale: Scale) -> Misfit? {
@@ -196,15 +210,7 @@ pub fn load_misfit(load: Fraction, scale: Scale) -> Misfit? {
 }
 
 fn Range.misfit(self, value: Fraction) -> Misfit? {
-  spec span = @exact()
-  spec exact = value.exact()
-  claim match result {
-    none => span.smallest.is_at_most(exact) and exact.is_at_most(span.largest)
-    some(:too_small(times)) =>
-      not span.smallest.is_at_most(exact) and times.exact().equals(span.smallest.over(exact))
-    some(:too_large(times)) =>
-      not exact.is_at_most(span.largest) and times.exact().equals(exact.over(span.largest))
-  }
+  claim @exact().has_misfit(value.exact(), result)
 
   if value.is_below(@smallest) { return :too_small(@smallest.over(value)) }
   if @largest.is_below(value) { return :too_large(value.over(@largest)) }
