@@ -1,13 +1,14 @@
 # Notes
 
 ## Open questions
-- Is a suggestion's percentage, "rounded up to two digits", meant to have two significant digits? It's
-  taken that way, as in `0.0046%`, since two decimal places would make nearly every one `0.01%`.
-- Should the warning of a long search still recommend `--ends high or low` for a filter with a load?
-  It leaves that sentence out, since a filter with more than one ladder is refused with either.
+- With `--admittance`, may a suggestion differ from the one for one over the formula? The ticket asks
+  for the same output, but that suggestion begins with `Z(s) =`, which the same options refuse, and
+  its percentage is measured from the impedance. Rule 9 is kept, so it's written as `Y(s) = ...` and
+  measured from the admittance that was entered.
 
 ## Rules that must always hold
 1. Folding a ladder back up, with its load if it has one, gives exactly the formula that I entered.
+   With `--admittance`, that's the ladder's admittance.
 2. No ladder that I'm offered has a part or a load that's negative or zero.
 3. A formula that coils and capacitors can make is never refused. With `--load` and both ends, nor is
    one that a ladder of them with one load can make. Any other is refused with the test or the
@@ -22,6 +23,7 @@
 8. One exponent that's too large, which is over 999 with either sign, is pointed out at once, wherever
    it stands.
 9. A suggested formula is always built when I enter it with the same options, and is as near as stated.
+10. A formula that I label as an impedance is never read as an admittance, or the reverse.
 
 ## Other rules
 The owner has settled these:
@@ -42,6 +44,13 @@ The owner has settled these:
   characters for up to seven parts. One must be found for Butterworth and 0.5 dB Chebyshev filters
   with five-digit coefficients: low-pass and high-pass of up to seven parts, and band-pass of up to six
   whose bandwidth is at least a tenth of the center frequency.
+- A suggestion's percentage is rounded up to two significant digits.
+- For a filter with a load, the warning of a long search gives no advice about `--ends`.
+- With `--admittance`, the first line is `Y(s) = ...`. The rest of the output and the exit code are
+  those for one over the formula, apart from a suggestion. `--ohms` and `--load` are still in ohms.
+- A formula may begin with `Y =` or `Y(s) =` only with `--admittance`, and with `Z =` or `Z(s) =` only
+  without it. The wrong one is a mistake, whose message names `--admittance`.
+- An admittance of zero has no `Z(s)` line, and is refused as an open circuit.
 
 These are the program's own choices:
 - Common factors are canceled before any test, so one that cancels never causes a refusal.
@@ -55,15 +64,16 @@ These are the program's own choices:
 - With more than 10,000 ladders to rank, a warning goes to standard error before the search starts.
 - Values and factors are printed to four digits but rated exactly, so a part that's less than 0.05%
   out of range is called `barely too large` or `barely too small`.
-- A formula may begin with `Z =` or `Z(s) =`, so a printed `Z(s)` line can be entered again, unless
-  it has a power over 999, or is longer than the system allows an argument to be, as it can be with
+- A printed `Z(s)` line can be entered again, and so can a `Y(s)` line with `--admittance`, unless it
+  has a power over 999, or is longer than the system allows an argument to be, as it can be with
   40 parts.
 - A fractional coefficient straight after a `/`, as in `(s^2 + 1) / 3/4 s`, is refused, since it can
   be read in three ways. `/ 3s/4` and `/ 3/4 * s` are read from left to right, as usual.
 - The two spellings that are offered for `1/2s` and its like have `s` in place of whatever factors
   follow the fraction. `1 / 0 s` gets neither, since it divides by zero either way.
 - A number can't directly follow another factor, so `s2` and `1 1/2` are refused.
-- An exponent that's too large is reported ahead of any other mistake in the formula.
+- An exponent that's too large is reported ahead of any other mistake in the formula, even the wrong
+  label.
 - A suggestion is a continued fraction with five-digit values, or nine-digit ones if five aren't near
   enough. Of a band-pass filter's possible shapes, the one with the most even split of parts between
   the two ends is tried first.
