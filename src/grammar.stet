@@ -2,6 +2,7 @@
 //
 // Each rule reads from the start of a text, and is none if the text doesn't begin with that.
 import big
+import ./quantity { Quantity }
 import ./quotient { Quotient }
 
 const digits = ascii_set("0123456789")
@@ -121,12 +122,17 @@ pub spec fn sign(text: [u8]) -> Sign {
   Sign { is_negative: false, rest: text }
 }
 
-// formula = [("Z(s)" | "Z") "="] sum, and that has to be the whole text.
-pub spec fn formula(text: [u8]) -> Expression? {
+// formula = [label "="] sum, and that has to be the whole text. The label of an impedance is "Z(s)"
+// or "Z", and that of an admittance is "Y(s)" or "Y".
+pub spec fn formula(text: [u8], quantity: Quantity) -> Expression? {
   opaque
 
   start = trimmed(text)
-  named = after_token(start, "Z(s)") else after_token(start, "Z")
+  named = match quantity {
+    :impedance => after_token(start, "Z(s)") else after_token(start, "Z")
+    :admittance => after_token(start, "Y(s)") else after_token(start, "Y")
+  }
+
   read = try sum(if named is some(rest) { try after_token(rest, "=") } else { start })
   if read.rest.is_empty() { read.expression } else { none }
 }

@@ -66,21 +66,21 @@ claim before explain.loaded_refusal(impedance, ends, reason) {
 // A suggestion is near that formula, and is built with the same --ends.
 claim before suggestion.describe(shown) {
   any cli.read<Options>(_, _, _, _, _) returned options {
-    any parser.parse(written) returned entered {
+    any parser.parse(written, _) returned entered {
       written == options.formula.text() and shown.is_true_of(entered, options.ends)
     }
   }
 }
 
 spec fn has_value_of(written: [u8], impedance: Formula) -> Bool {
-  grammar.formula(written) is some(entered)
+  grammar.formula(written, :impedance) is some(entered)
     and every s: Int { impedance.at(s).gives(entered.at(s)) }
 }
 
 spec fn folds_back_to(written: [u8], shown: Ladder) -> Bool {
   opaque
 
-  grammar.formula(written) is some(entered) and every s: Int {
+  grammar.formula(written, :impedance) is some(entered) and every s: Int {
     if s > 0 { folded(shown.parts, shown.load, s).gives(entered.at(s)) }
   }
 }
@@ -90,7 +90,8 @@ proof fn folding_reaches_the_text(written: [u8], shown: Ladder) {
   claim if has_value_of(written, shown.formula.value) { folds_back_to(written, shown) }
 
   // The ladder folds back to its formula, and that has the value of the text.
-  if has_value_of(written, shown.formula.value) and grammar.formula(written) is some(entered) {
+  if has_value_of(written, shown.formula.value)
+      and grammar.formula(written, :impedance) is some(entered) {
     prove every s: Int {
       if s > 0 { folded(shown.parts, shown.load, s).gives(entered.at(s)) }
     } by {

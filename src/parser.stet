@@ -7,6 +7,7 @@ import system
 import ./formula { Formula }
 import ./fraction { Fraction }
 import ./grammar { Expression, Reading }
+import ./quantity { Quantity }
 import ./quotient { Quotient }
 
 // `offset` is where the mistake is, in bytes.
@@ -36,15 +37,18 @@ spec fn has_parsed(reading: Reading?, found: Formula, input: Scanner) -> Bool {
   reading is some(read) and matches(read.expression, found) and read.rest == upcoming(input)
 }
 
-// Returns the formula in lowest terms. It may begin with "Z =" or "Z(s) =".
-pub fn parse(text: Str) -> Formula {
+// Returns the formula in lowest terms. It may begin with the quantity's label, as in "Z =" or
+// "Z(s) =".
+pub fn parse(text: Str, quantity: Quantity = :impedance) -> Formula {
   // A text is only accepted if it's a formula, and the result has that formula's value.
   claim if succeeds {
-    grammar.formula(text) is some(entered) and every s: Int { result.at(s).gives(entered.at(s)) }
+    grammar.formula(text, quantity) is some(entered)
+      and every s: Int { result.at(s).gives(entered.at(s)) }
   }
 
   refuse_large_exponents(text)
-  parse_as_written(text).in_lowest_terms()
+  refuse_wrong_label(text, quantity)
+  parse_as_written(text, quantity).in_lowest_terms()
 }
 
 // Parsing works out each part as it goes, so a slow power would keep it from a later exponent.
@@ -64,15 +68,33 @@ fn refuse_large_exponents(text: Str) {
   }
 }
 
-// A Formula's bottom isn't zero, so this also shows that what was entered is only 0/0 at a few
-// values of s, where `gives` says nothing.
-fn parse_as_written(text: Str) -> Formula {
-  claim if succeeds {
-    grammar.formula(text) is some(entered) and matches(entered, result)
+// The other quantity's label wouldn't parse anyway, but this says what to do about it.
+fn refuse_wrong_label(text: Str, quantity: Quantity) {
+  (other, message): (Quantity, Str) = match quantity {
+    :impedance => (:admittance, "Y is an admittance. To enter one, add --admittance")
+    :admittance => (:impedance, "Z is an impedance. To enter one, leave out --admittance")
   }
 
   var input = scan.new(text)
-  if eat_token(edit input, "Z(s)") or eat_token(edit input, "Z") { expect_token(edit input, "=") }
+  offset = token_start(edit input)
+  if eat_label(edit input, other) and eat_token(edit input, "=") {
+    fail SyntaxError { message, offset }
+  }
+}
+
+fn eat_label(edit input: Scanner, quantity: Quantity) -> Bool {
+  eat_token(edit input, quantity.label) or eat_token(edit input, quantity.letter)
+}
+
+// A Formula's bottom isn't zero, so this also shows that what was entered is only 0/0 at a few
+// values of s, where `gives` says nothing.
+fn parse_as_written(text: Str, quantity: Quantity) -> Formula {
+  claim if succeeds {
+    grammar.formula(text, quantity) is some(entered) and matches(entered, result)
+  }
+
+  var input = scan.new(text)
+  if eat_label(edit input, quantity) { expect_token(edit input, "=") }
   sum = parse_sum(edit input) catch TooDeep {} {
     fail error(input, "the parentheses are nested too deeply")
   }

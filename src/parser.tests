@@ -24,8 +24,8 @@ test "operators have their usual order" {
 
 test "common factors cancel" { expect read_as("(s^3+s^2+s+1)/(s^2+s)") == "(s^2 + 1) / s" }
 
-fn mistake(text: Str) -> Text {
-  _ = parse(text) catch e { return "{e.offset}: {e.message}" }
+fn mistake(text: Str, quantity: Quantity = :impedance) -> Text {
+  _ = parse(text, quantity) catch e { return "{e.offset}: {e.message}" }
   "none"
 }
 
@@ -44,6 +44,34 @@ test "a mistake is named and placed" {
   expect mistake("1/0 s") == "2: this divides by zero"
   expect mistake("0^-1") == "0: this divides by zero"
   expect mistake("(".repeat(3000)).ends_with("the parentheses are nested too deeply")
+}
+
+test "a formula is only read as the quantity that it's labeled as" {
+  (before, argument, gap) = (each("", " \t"), each("", "(s)"), each("", " ", "\r\n"))
+  impedance = "{before}Z{argument}{gap}={gap}s + 1/s"
+  admittance = "{before}Y{argument}{gap}={gap}s + 1/s"
+  expect parse(impedance, :impedance) == parse("s + 1/s")
+  expect parse(admittance, :admittance) == parse("s + 1/s")
+  expect mistake(impedance, :admittance)
+    == "{before.size}: Z is an impedance. To enter one, leave out --admittance"
+  expect mistake(admittance, :impedance)
+    == "{before.size}: Y is an admittance. To enter one, add --admittance"
+}
+
+test "what only looks like a label gets the usual message" {
+  (quantity, own, other): (Quantity, Str, Str) =
+    each((:impedance, "Z", "Y"), (:admittance, "Y", "Z"))
+  for rest in ["", " + s", "(s)", " (s) = s"] {
+    expect mistake("{other}{rest}", quantity) == "0: expected a number, s or ("
+    expect mistake("{own}{rest}", quantity).ends_with(": expected =")
+  }
+
+  expect mistake("{own} = {other} = s", quantity) == "4: expected a number, s or ("
+}
+
+test "an exponent over 999 is pointed out ahead of the wrong label" {
+  expect mistake("{each("Z", "Y")} = s^1000", each(Quantity.all))
+    == "6: this exponent is too large. The limit is 999, with either sign"
 }
 
 test "a fraction that touches what follows it isn't guessed at" {
@@ -140,6 +168,13 @@ test "any text is refused, or is read as a formula that reads back the same" (to
   }
 
   expect parse("{parsed}") == parsed
+}
+
+test "an admittance is written by the same rules, with the same mistakes" (tokens: List<Token>) {
+  text = tokens.first_items(12).map(token => token.text).join("")
+  expect mistake(text, :admittance) == mistake(text, :impedance)
+  expect mistake("Y = {text}", :admittance) == mistake("Z = {text}", :impedance)
+  if mistake(text) == "none" { expect parse(text, :admittance) == parse(text, :impedance) }
 }
 
 const plain_numbers: List<Text> = ["1", "011"]
