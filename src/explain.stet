@@ -5,6 +5,7 @@ import ./expansion { Ends }
 import ./filter { Failure }
 import ./formula { Formula }
 import ./fraction { Fraction }
+import ./quantity { Quantity }
 import ./reactance { Powers, Refusal }
 
 // The tests, in the order that they're made.
@@ -137,12 +138,14 @@ pub fn continued_fraction(parts: [Part], load: Fraction?) -> Text {
     terms.push((last.placement, "{if last.placement == :series { ohms } else { ohms.inverse() }}"))
   }
 
-  nested(terms)
+  nested(terms, :impedance)
 }
 
-// Each term is an impedance in series, or an admittance as a shunt.
-pub fn nested(terms: [(Placement, Text)]) -> Text {
-  var text = "", depth = 0, previous = Placement.series
+// Writes this quantity of a ladder. Each term is an impedance in series, or an admittance as a
+// shunt.
+pub fn nested(terms: [(Placement, Text)], quantity: Quantity) -> Text {
+  var text = "", depth = 0
+  var previous: Placement = if quantity == :impedance { :series } else { :shunt }
   for index, (placement, written) in terms {
     if index > 0 { text.add(" + ") }
     if placement != previous {

@@ -67,7 +67,7 @@ claim before explain.loaded_refusal(impedance, ends, reason) {
 claim before suggestion.describe(shown) {
   any cli.read<Options>(_, _, _, _, _) returned options {
     any parser.parse(written, _) returned entered {
-      written == options.formula.text() and shown.is_true_of(entered, options.ends)
+      written == options.formula.text() and shown.is_true_of(entered, :impedance, options.ends)
     }
   }
 }
@@ -157,7 +157,7 @@ fn build_lossless(impedance: Formula, options: Options, scale: Scale) -> u8 {
 fn build_loaded(impedance: Formula, options: Options, scale: Scale) -> u8 {
   filter = Filter(impedance, options.ends) catch refusal {
     Console.print(explain.loaded_refusal(impedance, options.ends, refusal))
-    if suggestion.find(impedance, options.ends) is some(found) {
+    if suggestion.find(impedance, :impedance, options.ends) is some(found) {
       Console.print("\n{suggestion.describe(found)}")
     }
 

@@ -9,6 +9,7 @@ import ./fit { Guess }
 import ./formula { Formula }
 import ./fraction { Fraction }
 import ./parser
+import ./quantity { Quantity }
 import ./quotient { Quotient }
 import ./reactance
 import ./units
@@ -18,49 +19,58 @@ pub data Suggestion { line: Text, distance: Fraction }
 
 const furthest = Fraction(1, 1000)
 
-// The line is built when it's entered, and is as near as stated, which is within 0.1%.
-pub spec fn Suggestion.is_true_of(self, refused: Formula, ends: Ends) -> Bool {
-  built_formula(@line, ends) is some(suggested)
+// The line is built when it's entered as this quantity, and is as near as stated, which is within
+// 0.1%.
+pub spec fn Suggestion.is_true_of(self, refused: Formula, quantity: Quantity, ends: Ends) -> Bool {
+  built_formula(@line, quantity, ends) is some(suggested)
     and is_distance(refused, suggested, @distance.exact())
     and @distance.exact().is_at_most(Quotient { top: 1, bottom: 1000 })
 }
 
-// The formula has to be in lowest terms.
-pub fn find(refused: Formula, ends: Ends) -> Suggestion? {
+// The formula is the one that was entered, and has to be in lowest terms.
+pub fn find(refused: Formula, quantity: Quantity, ends: Ends) -> Suggestion? {
   require not refused.is_zero()
-  claim if result is some(found) { found.is_true_of(refused, ends) }
+  claim if result is some(found) { found.is_true_of(refused, quantity, ends) }
 
-  for shape in fit.shapes(refused) {
-    guess = fit.closest(refused, shape) else continue
+  impedance = quantity.to_impedance(refused) else panic("only zero has no impedance")
+  for shape in fit.shapes(impedance) {
+    guess = fit.closest(impedance, shape) else continue
 
     // Five digits are easier to read, but may take a fit that's only just near enough too far.
     for digit_count in [5, 9] {
-      line = written(guess, digit_count)
-      if checked(line, refused, ends) is some(found) { return found }
+      line = written(guess, :impedance, digit_count)
+      found = checked(line, impedance, :impedance, ends) else continue
+      if quantity == :impedance { return found }
+
+      // An admittance gets the same circuit. Its bottom is the impedance's top, so the distance has
+      // to be measured again.
+      turned = written(guess, quantity, digit_count)
+      if checked(turned, refused, quantity, ends) is some(near) { return near }
     }
   }
 
   none
 }
 
-fn checked(line: Str, refused: Formula, ends: Ends) -> Suggestion? {
-  claim if result is some(found) { found.is_true_of(refused, ends) }
+fn checked(line: Str, refused: Formula, quantity: Quantity, ends: Ends) -> Suggestion? {
+  claim if result is some(found) { found.is_true_of(refused, quantity, ends) }
 
-  share = try distance.between(refused, try built_formula(line, ends))
+  share = try distance.between(refused, try built_formula(line, quantity, ends))
   if furthest.is_below(share) { none } else { Suggestion { line, distance: share } }
 }
 
 // Does what main does with this formula and --load, and returns none if that finds no filter.
-fn built_formula(line: Str, ends: Ends) -> Formula? {
-  formula = parser.parse(line) catch _ { return none }
-  if not reactance.has_resistance(formula) { return none }
-  _ = Filter(formula, ends) catch _ { return none }
+fn built_formula(line: Str, quantity: Quantity, ends: Ends) -> Formula? {
+  formula = parser.parse(line, quantity) catch _ { return none }
+  impedance = try quantity.to_impedance(formula)
+  if not reactance.has_resistance(impedance) { return none }
+  _ = Filter(impedance, ends) catch _ { return none }
   formula
 }
 
 // A continued fraction stays exact with rounded values. Multiplied out, it would need the digits of
 // all of them in each coefficient.
-fn written(guess: Guess, digit_count: Int) -> Text {
+fn written(guess: Guess, quantity: Quantity, digit_count: Int) -> Text {
   var terms = guess.parts.map(part => {
     value = units.decimal(part.value, digit_count)
     (part.placement, if division.end_of(part) == :high { "{value}s" } else { "1/({value}s)" })
@@ -69,7 +79,7 @@ fn written(guess: Guess, digit_count: Int) -> Text {
   load = units.decimal(guess.load, digit_count)
   last = guess.parts[guess.parts.size - 1].placement
   terms.push((last, if last == :series { load } else { "1/{load}" }))
-  "Z(s) = {explain.nested(terms)}"
+  "{quantity.label} = {explain.nested(terms, quantity)}"
 }
 
 pub fn describe(suggestion: Suggestion) -> Text {
