@@ -35,6 +35,10 @@ pub fn refusal(impedance: Formula, reason: Refusal) -> Text {
   lines.join("\n")
 }
 
+pub fn open_circuit() -> Text {
+  "An admittance of zero is an open circuit, with no coils or capacitors."
+}
+
 // Shows the steps that worked, and then the one that failed.
 pub fn loaded_refusal(impedance: Formula, ends: Ends, reason: filter.Refusal) -> Text {
   proved require reason.is_true_of(impedance, ends)

@@ -12,6 +12,7 @@ import ./fraction { Fraction }
 import ./grammar
 import ./ladder { Ladder }
 import ./parser { SyntaxError }
+import ./quantity { Quantity }
 import ./quotient
 import ./reactance { Reactance }
 import ./report
@@ -24,6 +25,7 @@ import ./units
 // and capacitors, or explains why there are none.
 data Options {
   formula: cli.AnyText,
+  admittance: Bool,    // read the formula as an admittance, Y = 1/Z
   ohms: Text?,         // scale from 1 ohm to this, such as 50 or 1.2k
   hertz: Text?,        // scale from 1 rad/s to this, such as 7.1M
   load: Text?,         // let a ladder end in a resistor, and rate it against this many real ohms
@@ -115,6 +117,10 @@ fn read_amount(written: Text?, problem: LogLine) -> Fraction? {
   amount
 }
 
+fn Options.quantity(self) -> Quantity {
+  if @admittance { :admittance } else { :impedance }
+}
+
 fn Options.scale(self) -> Scale {
   Scale {
     ohms: read_amount(@ohms, "--ohms has to be a number above zero, such as 50 or 1.2k"),
@@ -154,10 +160,10 @@ fn build_lossless(impedance: Formula, options: Options, scale: Scale) -> u8 {
   0
 }
 
-fn build_loaded(impedance: Formula, options: Options, scale: Scale) -> u8 {
+fn build_loaded(entered: Formula, impedance: Formula, options: Options, scale: Scale) -> u8 {
   filter = Filter(impedance, options.ends) catch refusal {
     Console.print(explain.loaded_refusal(impedance, options.ends, refusal))
-    if suggestion.find(impedance, :impedance, options.ends) is some(found) {
+    if suggestion.find(entered, options.quantity(), options.ends) is some(found) {
       Console.print("\n{suggestion.describe(found)}")
     }
 
@@ -168,15 +174,30 @@ fn build_loaded(impedance: Formula, options: Options, scale: Scale) -> u8 {
   0
 }
 
+fn report_no_load() {
+  io.print_error("ladder: this formula has no resistance, so there's no load for --load to rate.")
+}
+
 fn main() -> u8 {
   options = cli.read<Options>("ladder") catch e { return cli.report(e) }
   scale = options.scale() catch e { return cli.report(e) }
   written = options.formula.text()
-  impedance = parser.parse(written) catch e { return report_syntax_error(written, e) }
+  quantity = options.quantity()
+  entered = parser.parse(written, quantity) catch e { return report_syntax_error(written, e) }
+  if quantity == :admittance { Console.print("Y(s) = {entered}") }
+  impedance = quantity.to_impedance(entered) else {
+    if scale.load is not none { report_no_load() }
+    Console.print("\n{explain.open_circuit()}")
+    return cannot_be_built
+  }
+
   Console.print("Z(s) = {impedance}\n")
   if scale.load is not none {
-    if reactance.has_resistance(impedance) { return build_loaded(impedance, options, scale) }
-    io.print_error("ladder: this formula has no resistance, so there's no load for --load to rate.")
+    if reactance.has_resistance(impedance) {
+      return build_loaded(entered, impedance, options, scale)
+    }
+
+    report_no_load()
   }
 
   build_lossless(impedance, options, scale)
