@@ -10,6 +10,7 @@ import ./formula { Formula }
 import ./fraction { Fraction }
 import ./least_squares
 import ./polynomial { Polynomial }
+import ./quantity { Quantity }
 
 // The time grows as the fourth power of the parts, and a refusal shouldn't be kept waiting.
 const most_parts = 20
@@ -67,11 +68,15 @@ fn interleaved(highs: [Slot], lows: [Slot]) -> List<Slot> {
   slots
 }
 
-// Returns values for one of the formula's `shapes`, if it finds some that come close.
-pub fn closest(formula: Formula, shape: [Slot]) -> Guess? {
+// Returns values for one of the formula's `shapes`, if it finds some that come close. The formula
+// is an impedance, and the two are compared once they're written as `measured`.
+pub fn closest(formula: Formula, shape: [Slot], measured: Quantity = :impedance) -> Guess? {
   wanted = Logs { top: logs_of(formula.top), bottom: logs_of(formula.bottom) }
-  logs = least_squares.minimize(first_values(wanted, shape), tried => errors(wanted, shape, tried))
-  if not errors(wanted, shape, logs).all(error => error.abs() < hopeless) { return none }
+  logs = least_squares.minimize(first_values(wanted, shape), tried => {
+    errors(wanted, shape, tried, measured)
+  })
+
+  if not errors(wanted, shape, logs, measured).all(error => error.abs() < hopeless) { return none }
   var parts = List<Part>()
   for at, slot in shape {
     parts.push(Part { kind: slot.kind, placement: slot.placement(), value: from_log(logs[at]) })
@@ -104,12 +109,14 @@ fn value_at(polynomial: [F64], s: F64) -> F64 {
   total
 }
 
-// How far off each coefficient is, once each bottom's highest is made 1.
-fn errors(wanted: Logs, shape: [Slot], values: [F64]) -> List<F64> {
+// How far off each coefficient is, once each bottom's highest is made 1. An admittance's bottom is
+// the impedance's top.
+fn errors(wanted: Logs, shape: [Slot], values: [F64], measured: Quantity) -> List<F64> {
   made = folded(shape, values)
   theirs = made.top + made.bottom
   mine = wanted.top + wanted.bottom
-  offset = theirs[mine.size - 1] - mine[mine.size - 1]
+  highest = if measured == :impedance { mine.size - 1 } else { wanted.top.size - 1 }
+  offset = theirs[highest] - mine[highest]
   var found = List<F64>()
   for at, own in mine {
     if own > log_of_zero { found.push(theirs[at] - own - offset) }

@@ -35,18 +35,26 @@ pub fn find(refused: Formula, quantity: Quantity, ends: Ends) -> Suggestion? {
   impedance = quantity.to_impedance(refused) else panic("only zero has no impedance")
   for shape in fit.shapes(impedance) {
     guess = fit.closest(impedance, shape) else continue
+    found = suggest(guess, impedance, :impedance, ends) else continue
+    if quantity == :impedance { return found }
 
-    // Five digits are easier to read, but may take a fit that's only just near enough too far.
-    for digit_count in [5, 9] {
-      line = written(guess, :impedance, digit_count)
-      found = checked(line, impedance, :impedance, ends) else continue
-      if quantity == :impedance { return found }
+    // An admittance gets the same circuit if it can. But its bottom is the impedance's top, which
+    // changes the distance, so it may need a fit of its own.
+    if suggest(guess, refused, quantity, ends) is some(same) { return same }
+    refitted = fit.closest(impedance, shape, quantity) else continue
+    if suggest(refitted, refused, quantity, ends) is some(nearer) { return nearer }
+  }
 
-      // An admittance gets the same circuit. Its bottom is the impedance's top, so the distance has
-      // to be measured again.
-      turned = written(guess, quantity, digit_count)
-      if checked(turned, refused, quantity, ends) is some(near) { return near }
-    }
+  none
+}
+
+// Five digits are easier to read, but may take a fit that's only just near enough too far.
+fn suggest(guess: Guess, refused: Formula, quantity: Quantity, ends: Ends) -> Suggestion? {
+  claim if result is some(found) { found.is_true_of(refused, quantity, ends) }
+
+  for digit_count in [5, 9] {
+    line = written(guess, quantity, digit_count)
+    if checked(line, refused, quantity, ends) is some(found) { return found }
   }
 
   none

@@ -20,6 +20,22 @@ test "an admittance gets the same circuit, written as an admittance" {
     == "Y(s) = 1s + 1/(1s + 1)"
 }
 
+test "an admittance is fitted again if that circuit is too far from it" {
+  formula = "(1.0025s^2 + s + 1) / (s + 1)"
+  expect suggested("1/({formula})") == "Z(s) = 1/(1.0017s + 1/(1.0008s + 0.99917))"
+  expect suggested(formula, quantity: :admittance) == "Y(s) = 1.0017s + 1/(1s + 0.99917)"
+}
+
+test "an admittance only gets a suggestion if its impedance does, and it's near enough too" {
+  near_as_impedance = "(1.06s^2 + 1.5s + 2.13) / (1.06s^2 + 1.5s)"
+  expect suggested("1/({near_as_impedance})") is not none
+  expect suggested(near_as_impedance, quantity: :admittance) is none
+
+  near_as_admittance = "(1.97s^2 + 2.77s) / (3.91s^2 + 2.77s + 3.88)"
+  expect suggested("1/({near_as_admittance})") is none
+  expect suggested(near_as_admittance, quantity: :admittance) is none
+}
+
 test "nothing is suggested that --ends would refuse" {
   band_pass = "(2s^4 + 2s^3 + 5.0001s^2 + 2.0001s + 2) / (s^3 + s^2 + s)"
   expect suggested(band_pass) is not none
