@@ -81,21 +81,24 @@ def handbook_filter(family, order, band, first, ohms=1, center=1):
     return parts, ohms * (1 / load if in_series else load)
 
 
-def check_suggestion(parts, load, factor=1):
-    """Returns whether the rounded formula was refused, as nearly all are."""
-    sides = [[Fraction(f"{each * factor:.4e}") for each in side] for side in folded(parts, load)]
+def check_suggestion(parts, load, factor=1, label="Z"):
+    """Returns whether the rounded formula was refused, as nearly all are. If the label is "Y", the
+    filter's admittance is entered."""
+    options, way = (["--load=50"], 1) if label == "Z" else (["--load=50", "--admittance"], -1)
+    exact = folded(parts, load)[::way]
+    sides = [[Fraction(f"{each * factor:.4e}") for each in side] for side in exact]
     formula = written(sides)
-    refused = run(formula, "--load=50")
+    refused = run(formula, *options)
     if refused.returncode == 0:
         return False
 
     *_, distance, line = refused.stdout.splitlines()
-    assert refused.returncode == 1 and line.startswith("Z(s) = "), formula
+    assert refused.returncode == 1 and line.startswith(f"{label}(s) = "), formula
     assert len(line) <= 300 or len(parts) > 7, line
-    built = run(line, "--load=50", "--top=1")
+    built = run(line, *options, "--top=1")
     assert built.returncode == 0, line
 
-    mine, theirs = normalized(*sides), folded(*read_ladder(built.stdout)[:2])
+    mine, theirs = normalized(*sides), normalized(*folded(*read_ladder(built.stdout)[:2])[::way])
     assert [[c != 0 for c in side] for side in mine] == [[c != 0 for c in side] for side in theirs]
     percent = 100 * max(abs(b / a - 1) for a, b in zip(sum(mine, []), sum(theirs, [])) if a)
     last_digit = Fraction(1, 100)
@@ -133,6 +136,9 @@ def check_ladders(parts, load, count):
     best = run(*options).stdout.split("\nLadder ")[1:]
     assert [text.strip() for text in best] == [text.strip() for text in printed[:10]]
 
+    turned = run(written(formula[::-1]), *options[1:], "--all", "--admittance")
+    assert turned.stdout.split("\nLadder ")[1:] == printed
+
 
 def exact_band_pass(order):
     parts, _ = handbook_filter(chebyshev, order, 0.5, "series")
@@ -142,17 +148,19 @@ def exact_band_pass(order):
 shapes = [(order, band) for order in range(1, 8) for band in ("low", "high")]
 shapes += [(order, band) for order in (1, 2, 3) for band in (0.1, 0.11, 0.15, 0.3, 1, 4)]
 refusals = sum(
-    check_suggestion(*handbook_filter(family, order, band, first, ohms, center), factor)
+    check_suggestion(*handbook_filter(family, order, band, first, ohms, center), factor, label)
     for family in (butterworth, chebyshev)
     for order, band in shapes
     for first in ("series", "shunt")
     for ohms, center, factor in [(1, 1, 1), (1, 1, 1.9), (600, 0.7, 3), (50, math.tau * 7.1e6, 1)]
+    for label in "ZY"
 )
-assert refusals > 300, refusals
+assert refusals > 600, refusals
 
 # These have the most parts that a suggestion is looked for with.
-assert check_suggestion(*handbook_filter(chebyshev, 20, "low", "shunt"))
-assert check_suggestion(*handbook_filter(butterworth, 10, 1, "series"))
+for label in "ZY":
+    assert check_suggestion(*handbook_filter(chebyshev, 20, "low", "shunt"), label=label)
+    assert check_suggestion(*handbook_filter(butterworth, 10, 1, "series"), label=label)
 
 check_ladders(exact_band_pass(3), Fraction(3, 2), 7)
 check_ladders(exact_band_pass(6), Fraction(1), 141)

@@ -158,8 +158,9 @@ def check(part_count, options, ladder_count, ohms=50, hertz=7_100_000):
 
     # Two ratios of degree n that agree at 2n + 1 points are the same.
     for s in map(Fraction, range(1, 2 * part_count + 2)):
-        impedance = s if part_count % 2 else s + 1 / s
-        impedance += sum(weight * s / (s * s + pole) for weight, pole in tanks_of(part_count))
+        entered = s if part_count % 2 else s + 1 / s
+        entered += sum(weight * s / (s * s + pole) for weight, pole in tanks_of(part_count))
+        impedance = 1 / entered if "--admittance" in options else entered
         for parts in ladders:
             assert len(parts) == part_count and folded(parts, s) == impedance, parts
 
@@ -182,6 +183,8 @@ check(16, ["--steps"], 10)
 check(32, [], 10)  # This only finishes if the search skips nearly all of its 14 million ladders.
 check(40, ["--ends", "low"], 1)
 check(100, ["--ends", "high"], 1)
+check(12, ["--admittance", "--all", "--steps"], 243)
+check(100, ["--admittance", "--ends", "high"], 1)
 
 # A search that skips most of the ladders finds the same best ones as one that skips none.
 everything = run(16, ["--all"])

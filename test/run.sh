@@ -31,6 +31,8 @@ expect_text err 'expected a number'
 deep=$(awk 'BEGIN { for (i = 0; i < 1999; i++) { l = l "1/("; r = r ")" }; print l "s" r }')
 expect_exit 0 "$PROGRAM" "$deep"
 expect_text out 'Z(s) = 1 / s'
+expect_exit 0 "$PROGRAM" "Y = $deep" --admittance
+expect_text out 'Y(s) = 1 / s'
 expect_exit 2 "$PROGRAM" "($deep)"
 expect_text err 'nested too deeply'
 
@@ -39,6 +41,8 @@ expect_exit 0 "$PROGRAM" '1e999 s + 1e-999/s' --ohms 1e-999f --hertz 1e999G
 expect_text out '1 ladder of 2 parts.'
 expect_exit 1 "$PROGRAM" 's^999 * s^999'
 expect_text out 'Z(s) = s^1998'
+expect_exit 1 "$PROGRAM" 's^999 * s^999' --admittance
+expect_text out 'Z(s) = 1 / (s^1998)'
 expect_exit 2 timeout 20 "$PROGRAM" '((s + 1)^999)^999 + s^1000'
 expect_text err 'this exponent is too large'
 
