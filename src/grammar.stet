@@ -137,6 +137,23 @@ pub spec fn formula(text: [u8], quantity: Quantity) -> Expression? {
   if read.rest.is_empty() { read.expression } else { none }
 }
 
+pub proof fn labels_are_obeyed(text: [u8], quantity: Quantity) {
+  claim if formula(text, quantity) is not none {
+    not trimmed(text).starts_with(if quantity == :impedance { "Y" } else { "Z" })
+  }
+
+  // The other label isn't taken off, and no sum begins with its letter.
+  start = trimmed(text)
+  if start.starts_with("Y") or start.starts_with("Z") {
+    prove atom(start) is none
+    prove power(start) is none
+    prove group(start) is none
+    prove sign(start).rest == start
+    prove product(start) is none
+    prove sum(start) is none
+  }
+}
+
 // sum = product { ("+" | "-") product }
 pub spec fn sum(text: [u8]) -> Reading? {
   decreases (text.size, 5)

@@ -45,60 +45,77 @@ Options is cli.Cli {
 
 type Count = Int where it >= 1
 
-// Every ladder that's shown folds back to the formula on the command line.
+// Every ladder that's shown folds back to the formula on the command line. With --admittance, that
+// formula is the ladder's admittance.
 claim before report.describe(_, shown, _, _) {
   any cli.read<Options>(_, _, _, _, _) returned options {
-    folds_back_to(options.formula.text(), shown)
+    folds_back_to(options.formula.text(), options.quantity(), shown)
   }
 }
 
 // A refusal is about that formula too.
 claim before explain.refusal(impedance, reason) {
   reason.is_true_of(impedance) and any cli.read<Options>(_, _, _, _, _) returned options {
-    has_value_of(options.formula.text(), impedance)
+    has_value_of(options.formula.text(), options.quantity(), impedance)
   }
 }
 
 claim before explain.loaded_refusal(impedance, ends, reason) {
   reason.is_true_of(impedance, ends) and any cli.read<Options>(_, _, _, _, _) returned options {
-    has_value_of(options.formula.text(), impedance) and ends == options.ends
+    has_value_of(options.formula.text(), options.quantity(), impedance) and ends == options.ends
   }
 }
 
-// A suggestion is near that formula, and is built with the same --ends.
-claim before suggestion.describe(shown) {
+claim before explain.open_circuit() {
   any cli.read<Options>(_, _, _, _, _) returned options {
     any parser.parse(written, _) returned entered {
-      written == options.formula.text() and shown.is_true_of(entered, :impedance, options.ends)
+      written == options.formula.text() and options.admittance and entered.is_zero()
     }
   }
 }
 
-spec fn has_value_of(written: [u8], impedance: Formula) -> Bool {
-  grammar.formula(written, :impedance) is some(entered)
-    and every s: Int { impedance.at(s).gives(entered.at(s)) }
-}
-
-spec fn folds_back_to(written: [u8], shown: Ladder) -> Bool {
-  opaque
-
-  grammar.formula(written, :impedance) is some(entered) and every s: Int {
-    if s > 0 { folded(shown.parts, shown.load, s).gives(entered.at(s)) }
+// A suggestion is near that formula, and is built with the same --admittance and --ends.
+claim before suggestion.describe(shown) {
+  any cli.read<Options>(_, _, _, _, _) returned options {
+    any parser.parse(written, quantity) returned entered {
+      written == options.formula.text()
+        and quantity == options.quantity()
+        and shown.is_true_of(entered, quantity, options.ends)
+    }
   }
 }
 
-proof fn folding_reaches_the_text(written: [u8], shown: Ladder) {
-  about folds_back_to(written, shown)
-  claim if has_value_of(written, shown.formula.value) { folds_back_to(written, shown) }
+spec fn has_value_of(written: [u8], quantity: Quantity, impedance: Formula) -> Bool {
+  grammar.formula(written, quantity) is some(entered)
+    and every s: Int { quantity.of(impedance.at(s)).gives(entered.at(s)) }
+}
+
+spec fn folds_back_to(written: [u8], quantity: Quantity, shown: Ladder) -> Bool {
+  opaque
+
+  grammar.formula(written, quantity) is some(entered) and every s: Int {
+    if s > 0 {
+      quantity.of(folded(shown.parts, shown.load, s)).gives(entered.at(s))
+    }
+  }
+}
+
+proof fn folding_reaches_the_text(written: [u8], quantity: Quantity, shown: Ladder) {
+  about folds_back_to(written, quantity, shown)
+  claim if has_value_of(written, quantity, shown.formula.value) {
+    folds_back_to(written, quantity, shown)
+  }
 
   // The ladder folds back to its formula, and that has the value of the text.
-  if has_value_of(written, shown.formula.value)
-      and grammar.formula(written, :impedance) is some(entered) {
+  if has_value_of(written, quantity, shown.formula.value)
+      and grammar.formula(written, quantity) is some(entered) {
     prove every s: Int {
-      if s > 0 { folded(shown.parts, shown.load, s).gives(entered.at(s)) }
+      if s > 0 {
+        quantity.of(folded(shown.parts, shown.load, s)).gives(entered.at(s))
+      }
     } by {
-      built = folded(shown.parts, shown.load, s)
-      quotient.giving_is_transitive(built, shown.formula.at(s), entered.at(s))
+      built = quantity.of(folded(shown.parts, shown.load, s))
+      quotient.giving_is_transitive(built, quantity.of(shown.formula.at(s)), entered.at(s))
     }
   }
 }
@@ -118,6 +135,8 @@ fn read_amount(written: Text?, problem: LogLine) -> Fraction? {
 }
 
 fn Options.quantity(self) -> Quantity {
+  claim (result == :admittance) == @admittance
+
   if @admittance { :admittance } else { :impedance }
 }
 

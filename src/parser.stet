@@ -46,6 +46,11 @@ pub fn parse(text: Str, quantity: Quantity = :impedance) -> Formula {
       and every s: Int { result.at(s).gives(entered.at(s)) }
   }
 
+  // What's labeled as an impedance is never read as an admittance, or the reverse.
+  claim if succeeds and grammar.trimmed(text).starts_with("Z") { quantity == :impedance }
+  claim if succeeds and grammar.trimmed(text).starts_with("Y") { quantity == :admittance }
+
+  proof grammar.labels_are_obeyed(text, quantity)
   refuse_large_exponents(text)
   refuse_wrong_label(text, quantity)
   parse_as_written(text, quantity).in_lowest_terms()
