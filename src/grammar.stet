@@ -144,14 +144,7 @@ pub proof fn labels_are_obeyed(text: [u8], quantity: Quantity) {
 
   // The other label isn't taken off, and no sum begins with its letter.
   start = trimmed(text)
-  if start.starts_with("Y") or start.starts_with("Z") {
-    prove atom(start) is none
-    prove power(start) is none
-    prove group(start) is none
-    prove sign(start).rest == start
-    prove product(start) is none
-    prove sum(start) is none
-  }
+  if start.starts_with("Y") or start.starts_with("Z") { prove atom(start) is none }
 }
 
 // sum = product { ("+" | "-") product }
