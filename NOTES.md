@@ -4,7 +4,8 @@
 - With `--admittance`, may a suggestion differ from the one for one over the formula? The ticket asks
   for the same output, but that suggestion begins with `Z(s) =`, which the same options refuse, and
   its percentage is measured from the impedance. Rule 9 is kept, so it's written as `Y(s) = ...` and
-  measured from the admittance that was entered.
+  measured from the admittance that was entered. If it's then over 0.1% away, it's fitted again, and
+  may be left out.
 
 ## Rules that must always hold
 1. Folding a ladder back up, with its load if it has one, gives exactly the formula that I entered.

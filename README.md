@@ -36,6 +36,7 @@ can't be built, try `out/ladder '(s^2 + 1)(s^2 + 2) / s(s^2 + 4)'`.
 
 | Option | What it does |
 |-|-|
+| `--admittance` | Reads the formula as an admittance, Y = 1/Z |
 | `--ohms R` | Scales from 1 ohm to R, such as `50` or `1.2k` |
 | `--hertz F` | Scales from 1 rad/s to F hertz, such as `440` or `7.1M` |
 | `--load R` | Lets a ladder end in a resistor, and rates that against R real ohms |
@@ -103,6 +104,35 @@ none is looked for with more than 20 parts, or given if a value would need an ex
 that's only just within 0.1% may be missed. A narrow band-pass filter's response can move by far more
 than its coefficients do, so enter all the digits that you have.
 
+## Admittances
+With `--admittance`, the formula is an admittance, Y = 1/Z, and is written by the same rules. Read that
+way, the low-pass filter above starts with a capacitor, and needs one coil less:
+
+    $ out/ladder '(2s^3 + 2s^2 + 2s + 1) / (2s^2 + 2s + 1)' --admittance --load 50 --ohms 50 --hertz 7.1M
+    Y(s) = (2s^3 + 2s^2 + 2s + 1) / (2s^2 + 2s + 1)
+    Z(s) = (2s^2 + 2s + 1) / (2s^3 + 2s^2 + 2s + 1)
+    …
+         C1        L2        C3        R4
+      448.3 pF  2.242 uH  448.3 pF   50 ohm
+    o----+--------UUUU-------+---------+
+         |                   |         |
+        ===                 ===       [R]
+         |                   |         |
+    o----+-------------------+---------+
+
+The first line shows what was read. The rest, and the exit code, are what one over the formula gets
+without the option, apart from a suggestion. `--ohms` and `--load` are still in ohms. An admittance of
+zero is refused as an open circuit.
+
+An admittance may begin with `Y =` or `Y(s) =`, and an impedance with `Z =` or `Z(s) =`. A `Z` label
+with `--admittance` is a mistake, and so is a `Y` label without it. So leave the option out to enter a
+printed `Z(s)` line again.
+
+A suggestion is written as `Y(s) = ...`, so that it can be entered with the same options, and its
+percentage is measured from your admittance. It's the circuit that's suggested for one over your
+formula, unless that's over 0.1% from your admittance. Then it's fitted again, and left out if it's
+still too far.
+
 ## Ranking
 Coils from 100 nH to 100 mH are practical, and so are capacitors from 10 pF to 10 uF. The best ladder
 is the one whose worst part is least out of range after scaling. A tie goes to the smaller *spread*,
@@ -130,15 +160,19 @@ Proved, for every formula:
 - **No guessing.** A formula is never accepted with an `s` or a `(` straight after a number over a
   number, unless that's written as in `3/4 s` and doesn't come straight after a `/`. An exponent
   doesn't count as the top number, so `s^2/4 s` is accepted, as s^2 over 4s.
+- **Labels.** A formula that begins with `Z` is never accepted with `--admittance`, nor one that begins
+  with `Y` without it.
 - **Exponents.** A formula is never accepted with an exponent over 999 written in it.
 - **Folding back.** Folding any offered ladder's exact values back up, with its load if it has one, by
-  the series and parallel laws, gives exactly the formula that was entered. The claims compare the two
-  at each whole s from 1 to 2^63 - 1, which is far more points than two different formulas can share.
+  the series and parallel laws, gives exactly the formula that was entered. With `--admittance`, it's
+  the ladder's admittance that does. The claims compare the two at each whole s from 1 to 2^63 - 1,
+  which is far more points than two different formulas can share.
 - **No negative parts.** No part or load is negative or zero, before or after scaling.
 - **Refusals.** The formula, as it's shown after canceling, does fail the test that's named, and
   passes those before it. If a division fails, each step before it peels the right part off what
   the last one left, and their parts with the rest behind them fold back to that formula. The rest
-  does give the negative part, or go like the power of s, that the refusal names.
+  does give the negative part, or go like the power of s, that the refusal names. With `--admittance`,
+  all that is true of one over the formula, and only zero is called an open circuit.
 - **Refusals with a load.** The steps are true in the same way, and take the high end whenever it's
   allowed and has a pole. What's left does give a negative part or load, or have no pole at either
   end, or have one only at the end that `--ends` forbids. A plain resistor is a number above zero.
@@ -156,9 +190,9 @@ Checked on every run, where the program would stop if one were false:
   tests, or been divided down to a load.
 
 Checked before a formula is suggested, which it isn't if the check fails:
-- The very line that's printed is read and divided down to a load, with the same `--ends`. It has the
-  same powers of s as yours, and is within 0.1%. It's proved that no suggestion skips this check, and
-  that the distance is exactly the largest difference.
+- The very line that's printed is read and divided down to a load, with the same `--admittance` and
+  `--ends`. It has the same powers of s as yours, and is within 0.1%. It's proved that no suggestion
+  skips this check, and that the distance is exactly the largest difference.
 
 Only tested:
 - That every well-formed formula is accepted, that a division by zero is refused, and that the
@@ -173,7 +207,8 @@ Only tested:
   12 parts.
 - That a suggestion is found and is short enough, that its percentage is rounded up, and that the
   command builds what the check passed. test/filters.py tries hundreds of Butterworth and Chebyshev
-  filters, and enters each suggestion again.
+  filters, as impedances and as admittances, and enters each suggestion again.
+- That after its first line, an admittance gets the output and exit code of one over the formula.
 - That no ladder is missed or listed twice, that those shown are the best of all, and that their
   count is right. This is compared with trying every choice of ends for up to 10 parts, and with
   the expected count for up to 16. With a load, those are 8 and 12 parts.
