@@ -147,7 +147,7 @@ coefficients. With 100 parts and 16 digits they can take minutes.
 
 A band-pass filter's load is only known once its ladder is finished, so if no load is practical, every
 ladder may have to be worked out. With five-digit parts that takes under a second for 20 of them, and
-about 15 seconds and half a gigabyte for 26. One end alone can't build it, so there's no quick way.
+up to about 30 seconds and a gigabyte for 26. One end alone can't build it, so there's no quick way.
 
 ## What's proved, and what's tested
 The proofs are about exact values, from the text on the command line to the ladder or the refusal
