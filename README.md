@@ -150,9 +150,9 @@ ladder may have to be worked out. With five-digit parts that takes under a secon
 up to about 30 seconds and a gigabyte for 26. One end alone can't build it, so there's no quick way.
 
 ## What's proved, and what's tested
-The proofs are about exact values, from the text on the command line to the ladder or the refusal
-that's handed over to be printed. The printing itself is only tested. They cover runs that finish,
-and don't rule out a crash or a long wait.
+The proofs follow exact values from the formula that you type to the ladder or the refusal that's
+about to be printed. The printing is only tested, and so is the way that `--ohms`, `--hertz` and
+`--load` are read and passed on. The proofs don't rule out a crash or a long wait.
 
 Proved, for every formula:
 - **Reading.** If a formula is accepted, it has exactly the value that its text has under the rules
@@ -163,36 +163,37 @@ Proved, for every formula:
 - **Labels.** A formula that begins with `Z` is never accepted with `--admittance`, nor one that begins
   with `Y` without it.
 - **Exponents.** A formula is never accepted with an exponent over 999 written in it.
-- **Folding back.** Folding any offered ladder's exact values back up, with its load if it has one, by
-  the series and parallel laws, gives exactly the formula that was entered. With `--admittance`, it's
-  the ladder's admittance that does. The claims compare the two at each whole s from 1 to 2^63 - 1,
-  which is far more points than two different formulas can share.
+- **Folding back.** Folding any offered ladder's exact, unscaled values back up, with its load if it
+  has one, gives exactly the formula that was entered. With `--admittance`, it's the ladder's
+  admittance that does. The two are proved equal at each whole s from 1 to 2^63 - 1, which is far more
+  points than two different formulas can share.
 - **No negative parts.** No part or load is negative or zero, before or after scaling.
-- **Refusals.** The formula, as it's shown after canceling, does fail the test that's named, and
-  passes those before it. If a division fails, each step before it peels the right part off what
-  the last one left, and their parts with the rest behind them fold back to that formula. The rest
-  does give the negative part, or go like the power of s, that the refusal names. With `--admittance`,
-  all that is true of one over the formula, and only zero is called an open circuit.
-- **Refusals with a load.** The steps are true in the same way, and take the high end whenever it's
-  allowed and has a pole. What's left does give a negative part or load, or have no pole at either
-  end, or have one only at the end that `--ends` forbids. A plain resistor is a number above zero.
+- **Refusals.** The formula does fail the test that's named, and passes those before it. If a division
+  fails, the steps before it are right, and what they leave does have the fault that's named. With
+  `--admittance`, that's true of one over the formula, and only zero is called an open circuit.
+- **Refusals with a load.** The steps are right, and take the high end whenever it's allowed and has a
+  pole. What they leave does have the fault that's named. Only a number above zero is called a plain
+  resistor.
 - **Scaling.** At the new frequency, a scaled part's impedance is `--ohms` times what it was at
-  1 rad/s. That's exact for the constant that stands for 2 pi, which is only tested, to 14 digits. A
-  scaled load is `--ohms` times the exact one.
-- **Rating.** A ladder's rating is the excess of its worst scaled part or load, and its spread, as
-  defined under Ranking. It's in range just when every part and the load are. Adding a part or a load
-  never improves a rating.
+  1 rad/s, and a scaled load is `--ohms` times the exact one. The value used for 2 pi is only tested,
+  to 14 digits.
+- **Rating.** A ladder is rated as Ranking says: by how far its worst part or load is out of range, and
+  then by its spread. It's rated as practical just when every part and the load are. Adding a part,
+  with or without a load behind it, never improves a rating.
 
 Checked on every run, where the program would stop if one were false:
 - No ladder is listed after a less practical one, or after an equally practical one that takes the
-  high end later. It's proved that this check is enough.
+  high end later.
 - Canceling a common factor leaves no remainder, and no step fails once a formula has passed the
   tests, or been divided down to a load.
 
-Checked before a formula is suggested, which it isn't if the check fails:
-- The very line that's printed is read and divided down to a load, with the same `--admittance` and
-  `--ends`. It has the same powers of s as yours, and is within 0.1%. It's proved that no suggestion
-  skips this check, and that the distance is exactly the largest difference.
+Checked before every suggestion, which is left out if it fails:
+- The line that's to be printed is read back and divided down to a load, with the same `--admittance`
+  and `--ends`. It's proved that this check is never skipped, but what it does is only tested.
+- The suggestion has the same powers of s as your formula, and its coefficients are within 0.1% of
+  yours, as Rounded coefficients defines that. This comparison is proved. Nothing compares the two
+  responses, so a suggested band-pass filter can behave very differently from yours, however many
+  digits you enter.
 
 Only tested:
 - That every well-formed formula is accepted, that a division by zero is refused, and that the
@@ -205,8 +206,8 @@ Only tested:
 - That with `--load` and both ends, a ladder with one load is never refused, and that a formula with
   no resistance is treated as it is without `--load`. The first is tried on random ladders of up to
   12 parts.
-- That a suggestion is found and is short enough, that its percentage is rounded up, and that the
-  command builds what the check passed. test/filters.py tries hundreds of Butterworth and Chebyshev
+- That a suggestion is found and is short enough, that its percentage is rounded up, and that it's
+  built when you enter it. test/filters.py tries hundreds of Butterworth and Chebyshev
   filters, as impedances and as admittances, and enters each suggestion again.
 - That after its first line, an admittance gets the output and exit code of one over the formula.
 - That no ladder is missed or listed twice, that those shown are the best of all, and that their
