@@ -1,11 +1,7 @@
 # Notes
 
 ## Open questions
-- With `--admittance`, may a suggestion differ from the one for one over the formula? The ticket asks
-  for the same output, but that suggestion begins with `Z(s) =`, which the same options refuse, and
-  its percentage is measured from the impedance. Rule 9 is kept, so it's written as `Y(s) = ...` and
-  measured from the admittance that was entered. If it's then over 0.1% away, it's fitted again, and
-  may be left out.
+None.
 
 ## Rules that must always hold
 1. Folding a ladder back up, with its load if it has one, gives exactly the formula that I entered.
@@ -49,6 +45,8 @@ The owner has settled these:
 - For a filter with a load, the warning of a long search gives no advice about `--ends`.
 - With `--admittance`, the first line is `Y(s) = ...`. The rest of the output and the exit code are
   those for one over the formula, apart from a suggestion. `--ohms` and `--load` are still in ohms.
+- An admittance's suggestion is written as `Y(s) = ...` and measured from the admittance. It may be
+  left out even though one over the formula gets one.
 - A formula may begin with `Y =` or `Y(s) =` only with `--admittance`, and with `Z =` or `Z(s) =` only
   without it. The wrong one is a mistake, whose message names `--admittance`.
 - An admittance of zero has no `Z(s)` line, and is refused as an open circuit.
