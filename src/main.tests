@@ -702,3 +702,46 @@ test "the formula that's suggested for an admittance is built with the same opti
     expect built.exit_code == 0 and built.stdout.contains("\nC1    shunt   high  618 mF")
   })
 }
+
+test "a sound filter with a trap is told that traps aren't tried" with scenarios {
+  expected = """
+    Z(s) = (s^4 + 2s^3 + 3s^2 + 3s + 2) / (s^3 + 2s^2 + 2s + 2)
+
+    This can't be built as a ladder of coils and capacitors with a load.
+
+      Step 1, high end: divide the impedance Z = (s^4 + 2s^3 + 3s^2 + 3s + 2) / (s^3 + 2s^2 + 2s + 2)
+        quotient   s, so series coil L1 = 1 H
+        remainder  (s^2 + s + 2) / (s^3 + 2s^2 + 2s + 2)
+      Step 2, high end: divide the admittance 1/Z = (s^3 + 2s^2 + 2s + 2) / (s^2 + s + 2)
+        quotient   s, so shunt capacitor C2 = 1 F
+        remainder  (s^2 + 2) / (s^2 + s + 2)
+      Step 3: what's left is Z = (s^2 + s + 2) / (s^2 + 2)
+        FAILED: it isn't a resistor, and goes like s or 1/s at neither end.
+
+    Resonant traps aren't tried, so even a sound elliptic or band-stop filter is refused.
+
+    """
+  with_tool(() => {
+    expect run_command("'s + 1/(s + 1/(1/(s + 2/s) + 1))' --load 1")
+      == CommandResult { exit_code: 1, stdout: expected }
+  })
+}
+
+test "so is an admittance that starts with a trap" with scenarios {
+  expected = """
+    Y(s) = (s^2 + 1) / (s^2 + s + 1)
+    Z(s) = (s^2 + s + 1) / (s^2 + 1)
+
+    This can't be built as a ladder of coils and capacitors with a load.
+
+      Step 1: what's left is Z = (s^2 + s + 1) / (s^2 + 1)
+        FAILED: it isn't a resistor, and goes like s or 1/s at neither end.
+
+    Resonant traps aren't tried, so even a sound elliptic or band-stop filter is refused.
+
+    """
+  with_tool(() => {
+    expect run_command("'(s^2 + 1) / (s^2 + s + 1)' --admittance --load 1")
+      == CommandResult { exit_code: 1, stdout: expected }
+  })
+}
