@@ -1,5 +1,7 @@
 // These tests run the real main on a simulated machine.
 import server/scenarios { CommandResult, run_command }
+import ./circuit { Placement }
+import ./helpers { Drawn, Value, impedance_of }
 
 fn with_tool(scene: fn()) { scenarios.run(main, autostart: false, scene) }
 
@@ -743,5 +745,46 @@ test "so is an admittance that starts with a trap" with scenarios {
   with_tool(() => {
     expect run_command("'(s^2 + 1) / (s^2 + s + 1)' --admittance --load 1")
       == CommandResult { exit_code: 1, stdout: expected }
+  })
+}
+
+test "no sound filter with a trap is left with a bare refusal" (
+  front: Drawn,
+  placement: Placement,
+  resonance: Value,
+  behind: List<Drawn>,
+  quantity: Quantity,
+) with scenarios {
+  rest = impedance_of(behind.first_items(4).map(each => each.part()), Fraction(1))
+  trap = "s/(s^2 + {resonance})"
+  trapped = if placement == :series { "({trap} + {rest})" } else { "(1/({trap} + 1/{rest}))" }
+  first = impedance_of([front.part()])
+  impedance = if front.placement == :series {
+    "{first} + {trapped}"
+  } else {
+    "1/(1/{first} + 1/{trapped})"
+  }
+
+  entered = if quantity == :impedance { "'{impedance}'" } else { "'1/({impedance})' --admittance" }
+  with_tool(() => {
+    refused = run_command("{entered} --load 1")
+    expect refused.exit_code == 1
+    expect refused.stdout.contains("Resonant traps") != refused.stdout.contains("Rounding may be")
+  })
+}
+
+test "no other refusal mentions traps" with scenarios {
+  (command, reason) = each(
+    ("'s + s/(s^2 + 2) + 1'", "try --load"),
+    ("'s^3 + s' --load 1", "Z goes like s^3"),
+    ("50 --load 1", "a plain resistor"),
+    ("'s - 2' --load 1", "no load has a negative value"),
+    ("'s + 1 - 1/s' --load 1", "no capacitor has a negative value"),
+    ("'1/s + s/(s^2 + 2) + 1' --load 1 --ends high", "Try --ends both"),
+    ("'(s^2 + 1.0001s + 1) / (s + 1)' --load 1", "at neither end.\n\nRounding may be the cause"),
+  )
+  with_tool(() => {
+    output = run_command(command).stdout
+    expect output.contains(reason) and not output.contains("trap")
   })
 }
