@@ -41,6 +41,8 @@ The owner has settled these:
   characters for up to seven parts. One must be found for Butterworth and 0.5 dB Chebyshev filters
   with five-digit coefficients: low-pass and high-pass of up to seven parts, and band-pass of up to six
   whose bandwidth is at least a tenth of the center frequency.
+- A loaded refusal ends by saying that resonant traps aren't tried just when what's left goes like s or
+  1/s at neither end, and no suggestion follows.
 - A suggestion's percentage is rounded up to two significant digits.
 - For a filter with a load, the warning of a long search gives no advice about `--ends`.
 - With `--admittance`, the first line is `Y(s) = ...`. The rest of the output and the exit code are

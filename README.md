@@ -82,9 +82,12 @@ Each step takes a whole pole, at an end where what's left goes like s or 1/s, un
 zero is left. That's the load. The formula decides it, `--ohms` scales it and `--hertz` doesn't. The R
 that you give is written as for `--ohms`, and only counts in the ranking.
 
-Low-pass, high-pass and band-pass filters all work. Resonant traps don't, so nor do elliptic or
-band-stop filters. A low-pass filter has one ladder, from the high end, and a high-pass filter has one
-from the low end. A band-pass filter needs both ends, and its ladders can have very different loads.
+Low-pass, high-pass and band-pass filters all work. A low-pass filter has one ladder, from the high
+end, and a high-pass filter has one from the low end. A band-pass filter needs both ends, and its
+ladders can have very different loads.
+
+Resonant traps aren't tried, so even a sound elliptic or band-stop filter is refused. A refusal says so
+if what's left goes like s or 1/s at neither end, and no formula is suggested.
 
 ### Rounded coefficients
 Most formulas from tables don't divide out exactly. They're refused, and never rounded for you, but a

@@ -61,6 +61,10 @@ fn failed_loaded_step(index: Int, rest: Formula, failure: Failure) -> List<Text>
   ["  Step {index + 1}: what's left is Z = {rest.without_common_term()}", "    FAILED: {why}"]
 }
 
+pub fn untried_traps() -> Text {
+  "Resonant traps aren't tried, so even a sound elliptic or band-stop filter is refused."
+}
+
 table powers_text(powers: Powers) -> Str {
   :even  => "only even powers"
   :odd   => "only odd powers"

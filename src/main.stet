@@ -184,6 +184,8 @@ fn build_loaded(entered: Formula, impedance: Formula, options: Options, scale: S
     Console.print(explain.loaded_refusal(impedance, options.ends, refusal))
     if suggestion.find(entered, options.quantity(), options.ends) is some(found) {
       Console.print("\n{suggestion.describe(found)}")
+    } else if refusal is :step_failed(_, _, :no_pole) {
+      Console.print("\n{explain.untried_traps()}")
     }
 
     return cannot_be_built

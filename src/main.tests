@@ -405,6 +405,8 @@ test "a formula with no pole at either end is refused, with its steps" with scen
       Step 2: what's left is Z = (s + 2) / (s + 1)
         FAILED: it isn't a resistor, and goes like s or 1/s at neither end.
 
+    Resonant traps aren't tried, so even a sound elliptic or band-stop filter is refused.
+
     """
   with_tool(() => {
     expect run_command("'s + (s + 2)/(s + 1)' --load 1")
