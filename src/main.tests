@@ -263,7 +263,9 @@ test "a search that may be long is announced, along with the quick way" with sce
   with_tool(() => {
     ranked = run_command("{formula} --top 1")
     expect ranked.exit_code == 0 and ranked.stdout.count("\nLadder ") == 1
-    expect ranked.stderr.starts_with("ladder: ranking 19683 ladders may take very long. --ends")
+    expect ranked.stderr
+      == "ladder: ranking 19683 ladders may take very long and use gigabytes of memory. "
+        + "--ends high or low gives one quickly.\n"
     expect run_command("{formula} --ends high").stderr == ""
 
     // Two parts fewer make 6,561 ladders, which is under the limit.

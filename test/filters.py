@@ -167,5 +167,12 @@ check_ladders(exact_band_pass(6), Fraction(1), 141)
 
 # The warning of a long search doesn't recommend one end, which would be refused.
 long = run(written(folded(exact_band_pass(11), Fraction(1))), "--load=1", "--top=1")
-assert long.stderr == "ladder: ranking 25653 ladders may take very long.\n", long.stderr
+warning = "ladder: ranking 25653 ladders may take very long and use gigabytes of memory.\n"
+assert long.stderr == warning, long.stderr
 assert "1 of 25653 ladders of 22 parts and a load." in long.stdout
+
+# It's given even if the search turns out to be short, as it is when every part is practical.
+pairs = ["s/1000 + 1/(s/1000000)", "s/1000000 + 1/(s/1000)"] * 6
+short = run(" + 1/(".join(pairs[:11]) + " + 50" + ")" * 10, "--load=50", "--top=1")
+assert short.stderr == warning and short.returncode == 0, short.stderr
+assert short.stdout.endswith("Every part is practical, and the spread of values is 1x.\n")
