@@ -28,7 +28,8 @@ The owner has settled these:
   its worst part, and then by the spread of its values.
 - The possible ladders are those in which every step takes the whole pole at the high or the low end.
   The best ten are shown, unless another number is asked for.
-- A long search warns, and never gives up, since waiting is better than missing the best ladder.
+- A long search warns of its time and its memory, and never gives up, since waiting is better than
+  missing the best ladder.
 - The formula decides each ladder's load, and `--load R` only rates it. After `--ohms` has scaled it,
   it's practical from 0.95 R to 1.05 R. It can be the worst part, but doesn't count in the spread.
 - Two loaded ladders are one circuit only if they differ just in the order of neighbors that are both

@@ -151,6 +151,7 @@ coefficients. With 100 parts and 16 digits they can take minutes.
 A band-pass filter's load is only known once its ladder is finished, so if no load is practical, every
 ladder may have to be worked out. With five-digit parts that takes under a second for 20 of them, and
 up to about 30 seconds and a gigabyte for 26. One end alone can't build it, so there's no quick way.
+With more than 10,000 ladders to rank, you're first warned of the time and memory that it may take.
 
 ## What's proved, and what's tested
 The proofs follow exact values from the formula that you type to the ladder or the refusal that's

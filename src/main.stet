@@ -157,7 +157,9 @@ fn print_ladders(buildable: Buildable, options: Options, scale: Scale) {
   if total.compare(many_ladders) > 0 {
     // A filter that has more than one ladder needs both ends.
     advice = if buildable is :lossless(_) { " --ends high or low gives one quickly." } else { "" }
-    io.print_error("ladder: ranking {total} ladders may take very long.{advice}")
+    io.print_error(
+      "ladder: ranking {total} ladders may take very long and use gigabytes of memory.{advice}"
+    )
   }
 
   limit: Int? = if options.all { none } else { options.top }
