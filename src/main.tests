@@ -792,3 +792,15 @@ test "no other refusal mentions traps" with scenarios {
     expect output.contains(reason) and not output.contains("trap")
   })
 }
+
+fn unknown_option(name: Str) -> CommandResult {
+  CommandResult { exit_code: 2, stderr: "ladder: unknown option {name} (see --help)\n" }
+}
+
+test "a mistyped option is named, even with no formula" with scenarios {
+  with_tool(() => {
+    expect run_command("'s + 1/s' --admitance") == unknown_option("--admitance")
+    expect run_command("--hz=7M '-s + 2s'") == unknown_option("--hz=7M")
+    expect run_command("--admitance") == unknown_option("--admitance")
+  })
+}
