@@ -804,3 +804,51 @@ test "a mistyped option is named, even with no formula" with scenarios {
     expect run_command("--admitance") == unknown_option("--admitance")
   })
 }
+
+// Pieces of a command line, and the unknown option in each.
+table Piece    | typed: Str    | unknown: Str? = none {
+  formula      | "'s + 1/s'"
+  minus        | "'-s + 2s'"
+  two_minuses  | "--2s"
+  flag         | "--steps"
+  valued_flag  | "--all=yes"
+  valued       | "--ohms 50"
+  joined       | "--ends=high"
+  bad_value    | "--top many"
+  dashed_value | "--hertz --kilo"
+  joined_dash  | "--load=--fifty"
+  lone_dashes  | "--"
+  misspelled   | "--admitance" | "--admitance"
+  shortened    | "--ohm 50"    | "--ohm"
+  lengthened   | "--loads=50"  | "--loads=50"
+  capital      | "--All"       | "--All"
+  accented     | "--étapes"    | "--étapes"
+  one_letter   | "--s"         | "--s"
+}
+
+test "the first unknown option before a lone -- is named, and nothing else is called one" (
+  pieces: List<Piece>,
+) with scenarios {
+  options_end = pieces.find(:lone_dashes) else pieces.size
+  unknown = pieces[..options_end].filter_map(piece => piece.unknown)
+  with_tool(() => {
+    outcome = run_command(pieces.map(piece => piece.typed).join(" "))
+    match unknown.first() {
+      some(name) => expect outcome == unknown_option(name)
+      none => expect not outcome.stderr.contains("unknown option")
+    }
+  })
+}
+
+test "--help outranks an unknown option, and a formula may begin with a minus" with scenarios {
+  with_tool(() => {
+    help = run_command("--help")
+    expect help.exit_code == 0
+    for command in ["--help --admitance", "s --admitance --help", "--admitance -h"] {
+      expect run_command(command) == help
+    }
+
+    expect run_command("'-s + 2s'") == run_command("s")
+    expect run_command("-- '-s + 2s'") == run_command("s")
+  })
+}
