@@ -21,6 +21,7 @@ None.
    it stands.
 9. A suggested formula is always built when I enter it with the same options, and is as near as stated.
 10. A formula that I label as an impedance is never read as an admittance, or the reverse.
+11. An unknown `--` option is never blamed on my formula.
 
 ## Other rules
 The owner has settled these:
@@ -79,5 +80,9 @@ These are the program's own choices:
 - A suggestion is a continued fraction with five-digit values, or nine-digit ones if five aren't near
   enough. Of a band-pass filter's possible shapes, the one with the most even split of parts between
   the two ends is tried first.
+- An unknown option is named as it was typed, with any `=` and value. It's reported ahead of any other
+  mistake, but `--help` still prints the help.
+- What stands straight after an option that needs a value is never called an unknown option. So
+  `--ohms --fifty` is refused as a mistake in `--ohms`.
 - Parentheses can nest 1,999 deep.
 - A diagram that's wider than 80 columns goes on below, with `>` at the cut.

@@ -45,7 +45,9 @@ can't be built, try `out/ladder '(s^2 + 1)(s^2 + 2) / s(s^2 + 4)'`.
 | `--steps` | Shows each division, with its quotient and remainder |
 
 It exits with 0 if there's a ladder, 1 if there's none, and 2 for a mistake in the formula or an
-option.
+option. An argument that begins with `--` and a letter, and is neither an option nor an option's value,
+is refused as an unknown option, unless it follows a lone `--`. If there are several, the first is
+named.
 
 ## Formulas
 Put the formula in quotes. It can use `s`, `+ - * /`, whole powers with `^`, parentheses, and numbers
@@ -219,6 +221,8 @@ Only tested:
   the expected count for up to 16. With a load, those are 8 and 12 parts.
 - The options, including the prefixes and exponents of `--ohms`, `--hertz` and `--load`, and the
   divisions that `--steps` shows.
+- That an unknown option is named, and never blamed on the formula. This is tried on random command
+  lines.
 - All printing: formulas, continued fractions, diagrams, values rounded to four digits, the figures
   under a ladder, and a refusal's wording and step numbers. test/fold_back.py reads the diagrams,
   parts lists, figures, steps and order back from the built program, and checks them in Python.

@@ -3,6 +3,8 @@ import big { Integer }
 import cli
 import io
 import printf
+import system
+import unicode
 import ./circuit { folded }
 import ./expansion { Ends }
 import ./explain
@@ -129,6 +131,42 @@ fn report_syntax_error(written: Str, error: SyntaxError) -> u8 {
   bad_input
 }
 
+// A formula may begin with a minus, so cli takes an unknown option for one. It still goes first, so
+// that it can answer --help.
+fn read_options() -> Options {
+  options = cli.read<Options>("ladder") catch e { fail unknown_option_error() else e }
+  if unknown_option_error() is some(e) { fail e }
+  options
+}
+
+fn unknown_option_error() -> cli.Error? {
+  var is_value = false
+  for argument in Env.args() {
+    if argument == "--" { break }
+    role: Role = if is_value { :other } else { role_of(argument) }
+    if role == :unknown_option {
+      return cli.invalid("ladder", "unknown option {system.unquoted_line(argument)}")
+    }
+
+    is_value = role == :needs_value
+  }
+
+  none
+}
+
+type Role = unknown_option | needs_value | other
+
+// Asks cli what it makes of this argument alone, so that Options is the only list of the options.
+fn role_of(argument: Str) -> Role {
+  name = argument.strip_prefix("--") else return :other
+  if not (name.char_list() is [first, ..] and unicode.is_letter(first)) { return :other }
+  _ = cli.parse<Options>("ladder", [argument]) catch e {
+    return if e.reason == :missing_value { :needs_value } else { :other }
+  }
+
+  :unknown_option  // It was taken for the formula.
+}
+
 fn read_amount(written: Text?, problem: LogLine) -> Fraction? {
   amount = units.parse(try written) else fail cli.invalid("ladder", problem)
   amount
@@ -202,7 +240,7 @@ fn report_no_load() {
 }
 
 fn main() -> u8 {
-  options = cli.read<Options>("ladder") catch e { return cli.report(e) }
+  options = read_options() catch e { return cli.report(e) }
   scale = options.scale() catch e { return cli.report(e) }
   written = options.formula.text()
   quantity = options.quantity()
