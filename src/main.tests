@@ -852,3 +852,60 @@ test "--help outranks an unknown option, and a formula may begin with a minus" w
     expect run_command("-- '-s + 2s'") == run_command("s")
   })
 }
+
+const response_warning =
+  "ladder: at some frequencies this suggestion is over 25% from your formula. "
+    + "Check its response before you build it.\n"
+
+test "a suggestion that's a quite different filter comes with a warning" with scenarios {
+  // An eight-part 0.5 dB Chebyshev band-pass filter with a 2% bandwidth.
+  formula = "(83.51528135s^8 + s^7 + 334.1065054s^6 + 3.000342565s^5 + 501.1824514s^4 + "
+    + "3.000342565s^3 + 334.1065054s^2 + s + 83.51528135) / (s^7 + 0.01197385657s^6 + "
+    + "3.000342565s^5 + 0.0239494105s^4 + 3.000342565s^3 + 0.01197385657s^2 + s)"
+  line = "Z(s) = 83.491s + 1/(0.011976s) + 1/(8.4632s + 1/(0.11821s) + 1/(5957.5s + 1/(1.6779e-4s)"
+    + " + 1/(0.15795s + 1/(6.3318s) + 1/528.71)))"
+  with_tool(() => {
+    refused = run_command("'{formula}' --load 1")
+    expect refused.stdout.ends_with("within 0.035% of yours, and can be built:\n{line}\n")
+    expect refused.exit_code == 1 and refused.stderr == response_warning
+  })
+}
+
+test "so does an admittance's, even with 16 digits" with scenarios {
+  // A ten-part Butterworth band-pass filter with a 10% bandwidth.
+  formula = "(6.180339887498948s^10 + 0.9999999999999997s^9 + 31.06350283636973s^8 + "
+    + "4.016180339887497s^7 + 62.28980907161445s^6 + 6.032391581474434s^5 + "
+    + "62.28980907161445s^4 + 4.016180339887497s^3 + 31.06350283636973s^2 + 0.9999999999999997s"
+    + " + 6.180339887498948) / (s^9 + 0.1618033988749894s^8 + 4.016180339887499s^7 + "
+    + "0.4864101966249683s^6 + 6.032391581474435s^5 + 0.4864101966249683s^4 + "
+    + "4.016180339887499s^3 + 0.1618033988749894s^2 + s)"
+  line = "Y(s) = 6.1803s + 1/(0.1618s) + 1/(16.191s + 1/(0.061762s) + 1/(82.784s + 1/(0.01208s) + "
+    + "1/(2.2226s + 1/(0.44992s) + 1/(44.962s + 1/(0.022241s) + 1/0.13746))))"
+  with_tool(() => {
+    refused = run_command("'{formula}' --admittance --load 1")
+    expect refused.stdout.ends_with("within 0.0034% of yours, and can be built:\n{line}\n")
+    expect refused.exit_code == 1 and refused.stderr == response_warning
+  })
+}
+
+test "a suggestion that's the same filter comes with no warning" with scenarios {
+  expected = """
+    Z(s) = (100000s^2 + 70711s + 50010) / (70711s + 50000)
+
+    This can't be built as a ladder of coils and capacitors with a load.
+
+      Step 1, high end: divide the impedance Z = (100000s^2 + 70711s + 50010) / (70711s + 50000)
+        quotient   100000s/70711, so series coil L1 = 100000/70711 H
+        remainder  (45521s + 3536257110) / (5000045521s + 3535550000)
+      Step 2: what's left is Z = (45521s + 3536257110) / (5000045521s + 3535550000)
+        FAILED: it isn't a resistor, and goes like s or 1/s at neither end.
+
+    Rounding may be the cause. This formula is within 0.0027% of yours, and can be built:
+    Z(s) = 1.4142s + 1/(1.4139s + 1/1.0002)
+
+    """
+  with_tool(() => {
+    expect run_command("'(s^2 + 0.70711s + 0.5001) / (0.70711s + 0.5)' --load 1")
+      == CommandResult { exit_code: 1, stdout: expected }
+  })
+}
