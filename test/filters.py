@@ -10,6 +10,10 @@ from fractions import Fraction
 
 ROW = re.compile(r"^([LCR])\d+ +(series|shunt|load) .*  (\S.*?)  +(\S+) (?:H|F|ohm)$", re.MULTILINE)
 PRACTICAL = dict(L=("100e-9", "100e-3"), C=("10e-12", "10e-6"))
+RESPONSE_WARNING = (
+    "ladder: at some frequencies this suggestion is over 25% from your formula. "
+    "Check its response before you build it.\n"
+)
 
 
 def run(formula, *options):
@@ -109,6 +113,37 @@ def check_suggestion(parts, load, factor=1, label="Z"):
     return True
 
 
+def at_frequency(sides, w):
+    """The value at s = jw. The sums are exact, since a narrow filter's terms nearly cancel."""
+    values = []
+    for side in sides:
+        real, imaginary = 0, 0
+        for coefficient in reversed(side):
+            real, imaginary = coefficient - imaginary * w, real * w
+        values.append(complex(real, imaginary))
+    return values[0] / values[1]
+
+
+def check_warning(family, order, band, digits, label):
+    """Sweeps a rounded band-pass filter and its suggestion across twice the band, and returns whether
+    they're ever over 25% apart. There has to be a warning just if they are."""
+    options, way = (["--load=1"], 1) if label == "Z" else (["--load=1", "--admittance"], -1)
+    exact = folded(*handbook_filter(family, order, band, "series"))[::way]
+    mine = [[Fraction(f"{each:.{digits - 1}e}") for each in side] for side in exact]
+    refused = run(written(mine), *options)
+    if "Rounding may be the cause" not in refused.stdout:  # One is promised for few of these.
+        assert RESPONSE_WARNING not in refused.stderr, refused.args
+        return None
+
+    built = run(refused.stdout.splitlines()[-1], *options, "--top=1")
+    theirs = folded(*read_ladder(built.stdout)[:2])[::way]
+
+    sweep = (1 + Fraction(str(band)) * Fraction(step, 200) for step in range(-200, 201))
+    strays = any(abs(at_frequency(theirs, w) / at_frequency(mine, w) - 1) > 0.25 for w in sweep)
+    assert refused.stderr == (RESPONSE_WARNING if strays else ""), refused.args
+    return strays
+
+
 def check_ladders(parts, load, count):
     """Every ladder folds back exactly, its load is rated against 75 ohms, and the best are first."""
     formula = folded(parts, load)
@@ -161,6 +196,16 @@ assert refusals > 600, refusals
 for label in "ZY":
     assert check_suggestion(*handbook_filter(chebyshev, 20, "low", "shunt"), label=label)
     assert check_suggestion(*handbook_filter(butterworth, 10, 1, "series"), label=label)
+
+warned = [
+    check_warning(family, order, band, digits, label)
+    for family in (butterworth, chebyshev)
+    for order in (3, 4, 5)
+    for band in (0.005, 0.02, 0.1, 0.3)
+    for digits in (5, 10, 16)
+    for label in "ZY"
+]
+assert warned.count(True) > 30 and warned.count(False) > 30, warned
 
 check_ladders(exact_band_pass(3), Fraction(3, 2), 7)
 check_ladders(exact_band_pass(6), Fraction(1), 141)
