@@ -24,6 +24,11 @@ pub proof fn constants_never_change(polynomial: Polynomial, s: Int) {
   claim polynomial.at(s) == polynomial.coefficients[0].value()
 }
 
+pub fn Polynomial.new(take coefficients: List<Integer>) -> Polynomial {
+  drop_highest_zeros(edit coefficients)
+  Polynomial { coefficients }
+}
+
 pub fn Polynomial.zero() -> Polynomial {
   claim every s: Int { result.at(s) == 0 }
 
@@ -192,6 +197,42 @@ pub fn common_factor(a: Polynomial, b: Polynomial) -> Polynomial {
   }
 
   kept
+}
+
+// Divides out every squared factor, so that no root is repeated.
+pub fn Polynomial.without_squares(self) -> Polynomial {
+  if @is_zero() or surely_share_no_factor(self, @derivative()) { return self }
+
+  // The derivative has each factor once less.
+  extra = common_factor(self, @derivative())
+  repeated = common_factor(extra, @divided_exactly(extra))
+  if repeated.highest_power() == 0 { return self }
+  @divided_exactly(repeated.times(repeated)).without_squares()
+}
+
+fn Polynomial.derivative(self) -> Polynomial {
+  Polynomial(List.filled_by(@highest_power(), power => @coefficients[power + 1].mul_int(power + 1)))
+}
+
+// `common_factor` can take minutes with long coefficients. This is the same algorithm modulo a
+// prime, which keeps any common factor so long as it keeps a's highest term.
+fn surely_share_no_factor(a: Polynomial, b: Polynomial) -> Bool {
+  var kept = a.modulo_prime(), next = b.modulo_prime()
+  if kept.coefficients.size < a.coefficients.size { return false }
+  while not next.is_zero() {
+    remainder = kept.scaled_remainder(next).modulo_prime()
+    kept = replace(edit next, remainder)
+  }
+
+  kept.highest_power() == 0
+}
+
+const prime = Integer.from_int(2_147_483_647)
+
+fn Polynomial.modulo_prime(self) -> Polynomial {
+  Polynomial(
+    @coefficients.map(each => each.div_rem_floor(prime)?.remainder else panic("a prime isn't zero"))
+  )
 }
 
 // Returns a constant multiple of the remainder, so that no coefficient has to be a fraction.
