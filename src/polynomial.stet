@@ -158,6 +158,25 @@ pub fn Polynomial.times(self, other: Polynomial) -> Polynomial {
   product
 }
 
+// Puts 2^octaves * s in place of s.
+pub fn Polynomial.stretched(self, octaves: Size) -> Polynomial {
+  Polynomial(List.filled_by(@coefficients.size, power => @coefficients[power].shl(octaves * power)))
+}
+
+// Puts s + 1 in place of s, by Horner's rule.
+pub fn Polynomial.shifted(self) -> Polynomial {
+  var sum = List<Integer>()
+  for coefficient in reverse @coefficients {
+    sum.insert(0, coefficient)
+    for power in 1..sum.size { sum[power - 1] = sum[power - 1].add(sum[power]) }
+  }
+
+  Polynomial(sum)
+}
+
+// Puts 1/s in place of s, and multiplies by the highest power of s.
+pub fn Polynomial.reversed(self) -> Polynomial { Polynomial(@coefficients.reversed()) }
+
 // Returns the quotient, for a divisor that's known to leave no remainder.
 pub fn Polynomial.divided_exactly(self, divisor: Polynomial) -> Polynomial {
   require not divisor.is_zero()

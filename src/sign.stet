@@ -1,0 +1,42 @@
+// Decides exactly whether a polynomial is ever below zero, for any number above zero. Nothing is
+// sampled, so no dip is too narrow to be found.
+import ./polynomial { Polynomial }
+
+// This is Vincent's method. A piece has the signs that the polynomial has on some interval, spread
+// over all the numbers above zero. It's cut in two until its coefficients give the answer.
+pub fn goes_negative(whole: Polynomial) -> Bool {
+  // A squared factor doesn't change the sign, but the cutting would never end where it touches
+  // zero.
+  var pieces: List<Polynomial> = [whole.without_squares()]
+  while pieces.pop() is some(piece) {
+    if not piece.coefficients.any(each => each.negative) { continue }
+    if piece.coefficients[piece.lowest_power()].negative or piece.highest_coefficient().negative {
+      return true
+    }
+
+    scaled = piece.stretched(rootless_octaves(piece))
+    pieces.push(scaled.shifted())             // from 1 up
+    pieces.push(scaled.reversed().shifted())  // from 1 down
+  }
+
+  false
+}
+
+// Any cut gives the right answer, but cuts at 1 alone would take too long to reach a large root. So
+// this finds how often 1 can be doubled while each negative term is outweighed by its share of a
+// lower, positive one, which is Hong's bound.
+fn rootless_octaves(piece: Polynomial) -> Size {
+  var limits = List<Size>()
+  for power, coefficient in piece.coefficients {
+    if not coefficient.negative { continue }
+    var limit: Size = 0
+    for lower, other in piece.coefficients[..power] {
+      lead = other.magnitude.bit_length() - coefficient.magnitude.bit_length() - 1
+      if other.sign() > 0 { limit = max(limit, lead / (power - lower) - 1) }
+    }
+
+    limits.push(limit)
+  }
+
+  limits.min() else panic("a coefficient is negative")
+}
