@@ -22,6 +22,7 @@ None.
 9. A suggested formula is always built when I enter it with the same options, and is as near as stated.
 10. A formula that I label as an impedance is never read as an admittance, or the reverse.
 11. An unknown `--` option is never blamed on my formula.
+12. A suggestion that comes with no warning is within 25% of my formula at every frequency.
 
 ## Other rules
 The owner has settled these:
@@ -46,6 +47,9 @@ The owner has settled these:
 - A loaded refusal ends by saying that resonant traps aren't tried just when what's left goes like s or
   1/s at neither end, and no suggestion follows.
 - A suggestion's percentage is rounded up to two significant digits.
+- A suggestion is followed by a warning on standard error just when, at s = jw for some w above zero,
+  it's further from my formula than 25% of that formula's size. With `--admittance`, the admittances
+  are compared. The refusal is still prompt.
 - For a filter with a load, the warning of a long search gives no advice about `--ends`.
 - With `--admittance`, the first line is `Y(s) = ...`. The rest of the output and the exit code are
   those for one over the formula, apart from a suggestion. `--ohms` and `--load` are still in ohms.

@@ -18,6 +18,7 @@ import ./quantity { Quantity }
 import ./quotient
 import ./reactance { Reactance }
 import ./report
+import ./response
 import ./scale { Scale }
 import ./search { Buildable }
 import ./suggestion
@@ -224,6 +225,7 @@ fn build_loaded(entered: Formula, impedance: Formula, options: Options, scale: S
     Console.print(explain.loaded_refusal(impedance, options.ends, refusal))
     if suggestion.find(entered, options.quantity(), options.ends) is some(found) {
       Console.print("\n{suggestion.describe(found)}")
+      if response.strays(entered, found.formula) { warn_of_response() }
     } else if refusal is :step_failed(_, _, :no_pole) {
       Console.print("\n{explain.untried_traps()}")
     }
@@ -233,6 +235,15 @@ fn build_loaded(entered: Formula, impedance: Formula, options: Options, scale: S
 
   print_ladders(:loaded(filter), options, scale)
   0
+}
+
+fn warn_of_response() {
+  // If both streams go to one file, this has to come after the suggestion.
+  _ = Stdout.flush()
+  io.print_error(
+    "ladder: at some frequencies this suggestion is over 25% from your formula. "
+      + "Check its response before you build it."
+  )
 }
 
 fn report_no_load() {

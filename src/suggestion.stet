@@ -14,16 +14,20 @@ import ./quotient { Quotient }
 import ./reactance
 import ./units
 
-// `distance` is the largest difference in a coefficient, as a share of the refused formula's.
-pub data Suggestion { line: Text, distance: Fraction }
+pub data Suggestion {
+  line: Text,
+  formula: Formula,  // what the line is read as
+  // the largest difference in a coefficient, as a share of the refused formula's
+  distance: Fraction,
+}
 
 const furthest = Fraction(1, 1000)
 
 // The line is built when it's entered as this quantity, and is as near as stated, which is within
 // 0.1%.
 pub spec fn Suggestion.is_true_of(self, refused: Formula, quantity: Quantity, ends: Ends) -> Bool {
-  built_formula(@line, quantity, ends) is some(suggested)
-    and is_distance(refused, suggested, @distance.exact())
+  built_formula(@line, quantity, ends) == @formula
+    and is_distance(refused, @formula, @distance.exact())
     and @distance.exact().is_at_most(Quotient { top: 1, bottom: 1000 })
 }
 
@@ -63,8 +67,9 @@ fn suggest(guess: Guess, refused: Formula, quantity: Quantity, ends: Ends) -> Su
 fn checked(line: Str, refused: Formula, quantity: Quantity, ends: Ends) -> Suggestion? {
   claim if result is some(found) { found.is_true_of(refused, quantity, ends) }
 
-  share = try distance.between(refused, try built_formula(line, quantity, ends))
-  if furthest.is_below(share) { none } else { Suggestion { line, distance: share } }
+  formula = try built_formula(line, quantity, ends)
+  share = try distance.between(refused, formula)
+  if furthest.is_below(share) { none } else { Suggestion { line, formula, distance: share } }
 }
 
 // Does what main does with this formula and --load, and returns none if that finds no filter.

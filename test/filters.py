@@ -200,8 +200,8 @@ for label in "ZY":
 warned = [
     check_warning(family, order, band, digits, label)
     for family in (butterworth, chebyshev)
-    for order in (3, 4, 5)
-    for band in (0.005, 0.02, 0.1, 0.3)
+    for order in (2, 3, 4, 5)
+    for band in (0.005, 0.02, 0.05, 0.1, 0.3)
     for digits in (5, 10, 16)
     for label in "ZY"
 ]

@@ -46,5 +46,10 @@ expect_text out 'Z(s) = 1 / (s^1998)'
 expect_exit 2 timeout 20 "$PROGRAM" '((s + 1)^999)^999 + s^1000'
 expect_text err 'this exponent is too large'
 
+# A warning follows its suggestion, even if both go down one pipe.
+x='(1e5(s + 1/s))'
+"$PROGRAM" "($x^2 + 1.0000001$x + 4/3) / ($x + 1)" --load 1 2>&1 | tail -n 1 > out
+expect_text out 'Check its response before you build it.'
+
 expect_exit 0 "$PROGRAM" --help
 expect_text out usage
