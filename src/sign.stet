@@ -5,18 +5,20 @@ import ./polynomial { Polynomial }
 // This is Vincent's method. A piece has the signs that the polynomial has on some interval, spread
 // over all the numbers above zero. It's cut in two until its coefficients give the answer.
 pub fn goes_negative(whole: Polynomial) -> Bool {
-  // A squared factor doesn't change the sign, but the cutting would never end where it touches
-  // zero.
-  var pieces: List<Polynomial> = [whole.without_squares()]
-  while pieces.pop() is some(piece) {
+  // With a queue, a wide dip is found before a narrow valley has been followed all the way down.
+  var pieces = Deque<Polynomial>()
+
+  // A square doesn't change the sign, but the cutting might never end where one touches zero.
+  pieces.push_back(whole.without_squares())
+  while pieces.pop_front() is some(piece) {
     if not piece.coefficients.any(each => each.negative) { continue }
     if piece.coefficients[piece.lowest_power()].negative or piece.highest_coefficient().negative {
       return true
     }
 
     scaled = piece.stretched(rootless_octaves(piece))
-    pieces.push(scaled.shifted())             // from 1 up
-    pieces.push(scaled.reversed().shifted())  // from 1 down
+    pieces.push_back(scaled.shifted())             // from 1 up
+    pieces.push_back(scaled.reversed().shifted())  // from 1 down
   }
 
   false
