@@ -88,6 +88,15 @@ claim before suggestion.describe(shown) {
   }
 }
 
+// Its response is compared with that formula's, so an admittance is compared as an admittance.
+claim before response.strays(mine, _) {
+  any cli.read<Options>(_, _, _, _, _) returned options {
+    any parser.parse(written, _) returned entered {
+      written == options.formula.text() and mine == entered
+    }
+  }
+}
+
 spec fn has_value_of(written: [u8], quantity: Quantity, impedance: Formula) -> Bool {
   grammar.formula(written, quantity) is some(entered)
     and every s: Int { quantity.of(impedance.at(s)).gives(entered.at(s)) }
@@ -251,6 +260,12 @@ fn report_no_load() {
 }
 
 fn main() -> u8 {
+  // Every suggestion's response is compared, and the warning follows just if it strays.
+  claim after suggestion.describe(shown) returned _ {
+    (warn_of_response called) == (response.strays(other: shown.formula) returned true)
+      and response.strays(other: shown.formula) called
+  }
+
   options = read_options() catch e { return cli.report(e) }
   scale = options.scale() catch e { return cli.report(e) }
   written = options.formula.text()
