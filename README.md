@@ -106,8 +106,26 @@ It needn't be the nearest, and isn't always found. It is found for Butterworth a
 filters with five-digit coefficients: low-pass and high-pass of up to seven parts, and band-pass of up
 to six whose bandwidth is at least a tenth of the center frequency. Others are often found too, but
 none is looked for with more than 20 parts, or given if a value would need an exponent over 999. One
-that's only just within 0.1% may be missed. A narrow band-pass filter's response can move by far more
-than its coefficients do, so enter all the digits that you have.
+that's only just within 0.1% may be missed.
+
+### When a suggestion is a different filter
+A narrow band-pass filter's response can move by far more than its coefficients do, however many digits
+you enter. So the suggestion is also compared with your formula, as complex numbers, at s = jw for
+every w above zero. With `--admittance`, the admittances are compared. If at any w they're further
+apart than 25% of the size of yours, this follows on standard error:
+
+    ladder: at some frequencies this suggestion is over 25% from your formula. Check its response before you build it.
+
+The comparison is exact, so no peak is too narrow to count. But it compares with what you typed, which
+rounding may already have spoiled. A suggestion with no warning can still be far from the filter that
+you meant.
+
+The way round is to enter the low-pass filter's continued fraction, with each `s` replaced by
+`(50(s + 1/s))` for a 2% bandwidth. That's a ladder however its values are rounded, so it needs no
+suggestion. The four-part 0.5 dB Chebyshev filter is
+`1.6703s + 1/(1.1926s + 1/(2.3661s + 1/(0.8419s + 1/1.9841)))`, which gives:
+
+    $ out/ladder '1.6703(50(s + 1/s)) + 1/(1.1926(50(s + 1/s)) + 1/(2.3661(50(s + 1/s)) + 1/(0.8419(50(s + 1/s)) + 1/1.9841)))' --load 100 --ohms 50 --hertz 455k
 
 ## Admittances
 With `--admittance`, the formula is an admittance, Y = 1/Z, and is written by the same rules. Read that
@@ -180,6 +198,9 @@ Proved, for every formula:
 - **Refusals with a load.** The steps are right, and take the high end whenever it's allowed and has a
   pole. What they leave does have the fault that's named. Only a number above zero is called a plain
   resistor.
+- **The response warning.** Every suggestion's response is compared with that of the formula that you
+  entered, and the warning follows just if the comparison finds them too far apart. The comparison
+  itself is only tested.
 - **Scaling.** At the new frequency, a scaled part's impedance is `--ohms` times what it was at
   1 rad/s, and a scaled load is `--ohms` times the exact one. The value used for 2 pi is only tested,
   to 14 digits.
@@ -197,9 +218,7 @@ Checked before every suggestion, which is left out if it fails:
 - The line that's to be printed is read back and divided down to a load, with the same `--admittance`
   and `--ends`. It's proved that this check is never skipped, but what it does is only tested.
 - The suggestion has the same powers of s as your formula, and its coefficients are within 0.1% of
-  yours, as Rounded coefficients defines that. This comparison is proved. Nothing compares the two
-  responses, so a suggested band-pass filter can behave very differently from yours, however many
-  digits you enter.
+  yours, as Rounded coefficients defines that. This comparison is proved.
 
 Only tested:
 - That every well-formed formula is accepted, that a division by zero is refused, and that the
@@ -215,6 +234,11 @@ Only tested:
 - That a suggestion is found and is short enough, that its percentage is rounded up, and that it's
   built when you enter it. test/filters.py tries hundreds of Butterworth and Chebyshev
   filters, as impedances and as admittances, and enters each suggestion again.
+- That the comparison of responses finds any gap over 25%, and no other. This is tried on random peaks
+  just under, at and just over the limit, down to a bandwidth of 1e-30. test/filters.py checks the
+  warning against its own sweep of band-pass filters.
+- That a filter with a trap is told that traps aren't tried, unless it gets a suggestion, and that a
+  refusal for any other fault doesn't mention them.
 - That after its first line, an admittance gets the output and exit code of one over the formula.
 - That no ladder is missed or listed twice, that those shown are the best of all, and that their
   count is right. This is compared with trying every choice of ends for up to 10 parts, and with

@@ -909,3 +909,13 @@ test "a suggestion that's the same filter comes with no warning" with scenarios 
       == CommandResult { exit_code: 1, stdout: expected }
   })
 }
+
+test "README.md's way round builds a narrow filter, with the handbook's load" with scenarios {
+  low_pass = "1.6703s + 1/(1.1926s + 1/(2.3661s + 1/(0.8419s + 1/1.9841)))"
+  band_pass = low_pass.replace("s", "(50(s + 1/s))")
+  with_tool(() => {
+    built = run_command("'{band_pass}' --load 100 --ohms 50 --hertz 455k")
+    expect built.exit_code == 0 and built.stderr == ""
+    expect built.stdout.contains("practical  19841/10000 ohm\nEvery part is practical")
+  })
+}

@@ -16,9 +16,9 @@ RESPONSE_WARNING = (
 )
 
 
-def run(formula, *options):
+def run(formula, *options, timeout=None):
     command = [os.environ["PROGRAM"], formula, *options]
-    return subprocess.run(command, capture_output=True, text=True)
+    return subprocess.run(command, capture_output=True, text=True, timeout=timeout)
 
 
 def folded(parts, load):
@@ -206,6 +206,11 @@ warned = [
     for label in "ZY"
 ]
 assert warned.count(True) > 30 and warned.count(False) > 30, warned
+
+# The comparison is prompt with the most parts, even if coefficients have thousands of digits.
+rounded = written(folded(*handbook_filter(butterworth, 10, 1, "series")), "{:.4e}".format)
+scaled = run(rounded.replace("s", "(1e-300 s)"), "--load=1", timeout=20)
+assert "Rounding may be" in scaled.stdout and scaled.stderr == run(rounded, "--load=1").stderr
 
 check_ladders(exact_band_pass(3), Fraction(3, 2), 7)
 check_ladders(exact_band_pass(6), Fraction(1), 141)
