@@ -118,7 +118,8 @@ apart than 25% of the size of yours, this follows on standard error:
 
 The comparison is exact, so no peak is too narrow to count. But it compares with what you typed, which
 rounding may already have spoiled. A suggestion with no warning can still be far from the filter that
-you meant.
+you meant. Comparing usually takes no time that you'd notice, but can add a few seconds for 20 parts
+whose values have exponents in the hundreds.
 
 The way round is to enter the low-pass filter's continued fraction, with each `s` replaced by
 `(50(s + 1/s))` for a 2% bandwidth. That's a ladder however its values are rounded, so it needs no
@@ -237,8 +238,8 @@ Only tested:
 - That the comparison of responses finds any gap over 25%, and no other. This is tried on random peaks
   just under, at and just over the limit, down to a bandwidth of 1e-30. test/filters.py checks the
   warning against its own sweep of band-pass filters.
-- That a filter with a trap is told that traps aren't tried, unless it gets a suggestion, and that a
-  refusal for any other fault doesn't mention them.
+- That with `--load` and both ends, a filter with a trap gets a suggestion or is told that traps aren't
+  tried, and that a refusal for any other fault doesn't mention them.
 - That after its first line, an admittance gets the output and exit code of one over the formula.
 - That no ladder is missed or listed twice, that those shown are the best of all, and that their
   count is right. This is compared with trying every choice of ends for up to 10 parts, and with

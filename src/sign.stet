@@ -12,6 +12,8 @@ pub fn goes_negative(whole: Polynomial) -> Bool {
   pieces.push_back(whole.without_squares())
   while pieces.pop_front() is some(piece) {
     if not piece.coefficients.any(each => each.negative) { continue }
+
+    // The lowest term decides the sign near zero, and the highest does far from it.
     if piece.coefficients[piece.lowest_power()].negative or piece.highest_coefficient().negative {
       return true
     }
