@@ -1,8 +1,8 @@
 # ladder
 
 Expands an impedance formula as a continued fraction, and prints the ladders of coils and capacitors
-that make it, the most practical first. If there are none, it shows the test or the division that
-failed.
+that make it, the most practical first. Every step takes the whole pole at the high or the low end. If
+there are no ladders, it shows the test or the division that failed.
 
 Build it with `stet release -o out/ladder`, and then:
 
@@ -146,7 +146,7 @@ way, the low-pass filter above starts with a capacitor, and needs one coil less:
 
 The first line shows what was read. The rest, and the exit code, are what one over the formula gets
 without the option, apart from a suggestion. `--ohms` and `--load` are still in ohms. An admittance of
-zero is refused as an open circuit.
+zero has no `Z(s)` line, and is refused as an open circuit.
 
 An admittance may begin with `Y =` or `Y(s) =`, and an impedance with `Z =` or `Z(s) =`. A `Z` label
 with `--admittance` is a mistake, and so is a `Y` label without it. So leave the option out to enter a
