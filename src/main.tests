@@ -919,3 +919,273 @@ test "README.md's way round builds a narrow filter, with the handbook's load" wi
     expect built.stdout.contains("practical  19841/10000 ohm\nEvery part is practical")
   })
 }
+
+test "at an audio scale, a ladder from both ends outranks Cauer's two forms" with scenarios {
+  expected = """
+    Z(s) = (s^4 + 8s^2 + 12) / (s^3 + 3s)
+
+    3 ladders of 4 parts, the most practical first.
+    Scaled from 1 ohm to 600 ohm and from 1 rad/s to 400 Hz.
+
+
+    Ladder 1: from both ends
+    Z(s) = s + 4/s + 1/(3/s + 1/(1/s))
+
+         L1        C2        L3        C4
+      238.7 mH  165.8 nF  79.58 mH  663.1 nF
+    o---UUUU-------||--------+---------||----+
+                             )               |
+                             )               |
+                             )               |
+    o------------------------+---------------+
+
+    Part  Placed  End   Value     Size              Exact, unscaled
+    L1    series  high  238.7 mH  2.387x too large  1 H
+    C2    series  low   165.8 nF  practical         1/4 F
+    L3    shunt   low   79.58 mH  practical         1/3 H
+    C4    series  low   663.1 nF  practical         1 F
+    The worst part is 2.387x out of range, and the spread of values is 12x.
+
+
+    Ladder 2: from the low end (Cauer II)
+    Z(s) = 4/s + 1/(3/(4s) + 1/(16/s + 1/(1/(4s))))
+
+         C1        L2        C3        L4
+      165.8 nF  318.3 mH  41.45 nF  954.9 mH
+    o----||--------+---------||--------+
+                   )                   )
+                   )                   )
+                   )                   )
+    o--------------+-------------------+
+
+    Part  Placed  End  Value     Size              Exact, unscaled
+    C1    series  low  165.8 nF  practical         1/4 F
+    L2    shunt   low  318.3 mH  3.183x too large  4/3 H
+    C3    series  low  41.45 nF  practical         1/16 F
+    L4    shunt   low  954.9 mH  9.549x too large  4 H
+    The worst part is 9.549x out of range, and the spread of values is 12x.
+
+
+    Ladder 3: from the high end (Cauer I)
+    Z(s) = s + 1/(s/5 + 1/(25s/3 + 1/(s/20)))
+
+         L1        C2        L3        C4
+      238.7 mH  132.6 nF  1.989 H   33.16 nF
+    o---UUUU-------+--------UUUU-------+
+                   |                   |
+                  ===                 ===
+                   |                   |
+    o--------------+-------------------+
+
+    Part  Placed  End   Value     Size              Exact, unscaled
+    L1    series  high  238.7 mH  2.387x too large  1 H
+    C2    shunt   high  132.6 nF  practical         1/5 F
+    L3    series  high  1.989 H   19.89x too large  25/3 H
+    C4    shunt   high  33.16 nF  practical         1/20 F
+    The worst part is 19.89x out of range, and the spread of values is 33.33x.
+
+    """
+  with_tool(() => {
+    expect run_command("'(s^2 + 2)(s^2 + 6) / s(s^2 + 3)' --ohms 600 --hertz 400")
+      == CommandResult { stdout: expected }
+  })
+}
+
+test "--steps follows a ladder from the low end that starts with a shunt" with scenarios {
+  expected = """
+    Z(s) = (2s^3 + 6s) / (s^2 + 1)
+
+    1 ladder of 3 parts.
+    If the formula is normalized, scale it with --ohms and --hertz before you trust the ranking.
+
+
+    Ladder 1: from the low end (Cauer II)
+    Z(s) = 1/(1/(6s) + 1/(9/s + 1/(1/(3s))))
+
+         L1        C2        L3
+        6 H     111.1 mF    3 H
+    o----+---------||--------+
+         )                   )
+         )                   )
+         )                   )
+    o----+-------------------+
+
+    Part  Placed  End  Value     Size               Exact, unscaled
+    L1    shunt   low  6 H       60x too large      6 H
+    C2    series  low  111.1 mF  11,110x too large  1/9 F
+    L3    shunt   low  3 H       30x too large      3 H
+    The worst part is 11,110x out of range, and the spread of values is 2x.
+
+      Step 1, low end: divide the admittance 1/Z = (s^2 + 1) / (2s^3 + 6s)
+        quotient   1/(6s), so shunt coil L1 = 6 H
+        remainder  s / (3s^2 + 9)
+      Step 2, low end: divide the impedance Z = (3s^2 + 9) / s
+        quotient   9/s, so series capacitor C2 = 1/9 F
+        remainder  3s
+      Step 3, low end: divide the admittance 1/Z = 1 / (3s)
+        quotient   1/(3s), so shunt coil L3 = 3 H
+        remainder  0
+
+    """
+  with_tool(() => {
+    expect run_command("'(2s^3 + 6s) / (s^2 + 1)' --ends low --steps")
+      == CommandResult { stdout: expected }
+  })
+}
+
+test "a ladder of nine parts is cut at the page's edge, and a part can be barely too large"
+    with scenarios {
+  expected = """
+    Z(s) = (2835567s^9 + 1116895500000000s^7 + 101607187500000000000000s^5 + 2508281250000000000000000000000s^3 + 9689062500000000000000000000000000000s) / (28350000s^8 + 11025000000000000s^6 + 984375000000000000000000s^4 + 23437500000000000000000000000000s^2 + 78125000000000000000000000000000000000)
+
+    1 ladder of 9 parts.
+    If the formula is normalized, scale it with --ohms and --hertz before you trust the ranking.
+
+
+    Ladder 1: from the high end (Cauer I)
+    Z(s) = 5001s/50000 + 1/(s/500000 + 1/(3s/1000 + 1/(s/250000 + 1/(s/200 + 1/(3s/500000 + 1/(7s/1000 + 1/(s/125000 + 1/(9s/1000))))))))
+
+         L1        C2        L3        C4        L5        C6        L7
+       100 mH     2 uF      3 mH      4 uF      5 mH      6 uF      7 mH
+    o---UUUU-------+--------UUUU-------+--------UUUU-------+--------UUUU--->
+                   |                   |                   |
+                  ===                 ===                 ===
+                   |                   |                   |
+    o--------------+-------------------+-------------------+--------------->
+
+         C8        L9
+        8 uF      9 mH
+    >----+--------UUUU---+
+         |               |
+        ===              |
+         |               |
+    >----+---------------+
+
+    Part  Placed  End   Value   Size              Exact, unscaled
+    L1    series  high  100 mH  barely too large  5001/50000 H
+    C2    shunt   high  2 uF    practical         1/500000 F
+    L3    series  high  3 mH    practical         3/1000 H
+    C4    shunt   high  4 uF    practical         1/250000 F
+    L5    series  high  5 mH    practical         1/200 H
+    C6    shunt   high  6 uF    practical         3/500000 F
+    L7    series  high  7 mH    practical         7/1000 H
+    C8    shunt   high  8 uF    practical         1/125000 F
+    L9    series  high  9 mH    practical         9/1000 H
+    The worst part is barely out of range, and the spread of values is 133.4x.
+
+    """
+  with_tool(() => {
+    expect run_command(
+      "'0.10002s + 1/(2e-6s + 1/(0.003s + 1/(4e-6s + 1/(0.005s + 1/(6e-6s + 1/(0.007s + 1/(8e-6s + 1/(0.009s))))))))' --ends high"
+    ) == CommandResult { stdout: expected }
+  })
+}
+
+test "a formula that goes like 1/s^3 at the low end is refused by that test" with scenarios {
+  expected = """
+    Z(s) = (2s^4 + 3) / (s^3)
+
+    This can't be built from coils and capacitors alone.
+
+      passed  One of the top and bottom has only even powers of s, the other only odd.
+      passed  At high frequencies, Z goes like s (a coil) or 1/s (a capacitor).
+      FAILED  At low frequencies, Z goes like s (a coil) or 1/s (a capacitor).
+
+    At low frequencies, Z goes like 1/s^3.
+    The lowest powers of the top and bottom have to differ by exactly 1.
+
+    """
+  with_tool(() => {
+    expect run_command("'2s + 3/s^3'") == CommandResult { exit_code: 1, stdout: expected }
+  })
+}
+
+test "a division whose quotient isn't a part is shown after the steps before it" with scenarios {
+  expected = """
+    Z(s) = (6s^5 + 3s) / (3s^4 + 1)
+
+    This can't be built from coils and capacitors alone.
+
+      passed  One of the top and bottom has only even powers of s, the other only odd.
+      passed  At high frequencies, Z goes like s (a coil) or 1/s (a capacitor).
+      passed  At low frequencies, Z goes like s (a coil) or 1/s (a capacitor).
+      FAILED  Every division gives one positive part.
+
+      Step 1, high end: divide the impedance Z = (6s^5 + 3s) / (3s^4 + 1)
+        quotient   2s, so series coil L1 = 2 H
+        remainder  s / (3s^4 + 1)
+      Step 2, high end: what's left is Z = s / (3s^4 + 1)
+        FAILED: it goes like 1/s^3, so the quotient isn't a coil or a capacitor.
+
+    """
+  with_tool(() => {
+    expect run_command("'2s + 1/(3s^3 + 1/s)'") == CommandResult { exit_code: 1, stdout: expected }
+  })
+}
+
+test "a negative shunt coil at the low end of a filter is shown as the step that failed"
+    with scenarios {
+  expected = """
+    Z(s) = s / (2s^2 + 3s - 4)
+
+    This can't be built as a ladder of coils and capacitors with a load.
+
+      Step 1, high end: divide the admittance 1/Z = (2s^2 + 3s - 4) / s
+        quotient   2s, so shunt capacitor C1 = 2 F
+        remainder  (3s - 4) / s
+      Step 2, low end: divide the admittance 1/Z = (3s - 4) / s
+        quotient   -4/s, so shunt coil L2 = -1/4 H
+        FAILED: no coil has a negative value.
+
+    """
+  with_tool(() => {
+    expect run_command("'1/(2s + 3 - 4/s)' --load 50")
+      == CommandResult { exit_code: 1, stdout: expected }
+  })
+}
+
+test "a negative load is refused after steps from both ends" with scenarios {
+  expected = """
+    Z(s) = (7s - 15) / (2s^2 - 5s)
+
+    This can't be built as a ladder of coils and capacitors with a load.
+
+      Step 1, high end: divide the admittance 1/Z = (2s^2 - 5s) / (7s - 15)
+        quotient   2s/7, so shunt capacitor C1 = 2/7 F
+        remainder  (-5s) / (49s - 105)
+      Step 2, low end: divide the impedance Z = (-49s + 105) / (5s)
+        quotient   21/s, so series capacitor C2 = 1/21 F
+        remainder  (-49) / 5
+      Step 3: what's left is Z = (-49) / 5
+        FAILED: no load has a negative value.
+
+    """
+  with_tool(() => {
+    expect run_command("'3/s + 1/(2s - 5)' --load 50")
+      == CommandResult { exit_code: 1, stdout: expected }
+  })
+}
+
+test "an admittance's suggestion can start with a part in series, and have a value of 1"
+    with scenarios {
+  expected = """
+    Y(s) = (400000s^2 + 200000s) / (1200000s^2 + 400001s + 200000)
+    Z(s) = (1200000s^2 + 400001s + 200000) / (400000s^2 + 200000s)
+
+    This can't be built as a ladder of coils and capacitors with a load.
+
+      Step 1, low end: divide the impedance Z = (1200000s^2 + 400001s + 200000) / (400000s^2 + 200000s)
+        quotient   1/s, so series capacitor C1 = 1 F
+        remainder  (1200000s + 1) / (400000s + 200000)
+      Step 2: what's left is Z = (1200000s + 1) / (400000s + 200000)
+        FAILED: it isn't a resistor, and goes like s or 1/s at neither end.
+
+    Rounding may be the cause. This formula is within 0.00025% of yours, and can be built:
+    Y(s) = 1/(1/(1s) + 1/(1/(6s) + 1/3))
+
+    """
+  with_tool(() => {
+    expect run_command("'(4s^2 + 2s) / (12s^2 + 4.00001s + 2)' --admittance --load 3")
+      == CommandResult { exit_code: 1, stdout: expected }
+  })
+}
