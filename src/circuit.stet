@@ -1,4 +1,7 @@
 // Coils and capacitors, and what a ladder of them does by the laws of circuits.
+//
+// A `load` is always the resistor across a ladder's far end. `behind` is the impedance of whatever
+// lies behind a part: more parts, the load, a short or an open circuit.
 import ./fraction { Fraction }
 import ./quotient { Quotient }
 
@@ -28,22 +31,22 @@ pub spec fn Part.impedance(self, s: Int) -> Quotient {
   }
 }
 
-// The impedance of this part with a load behind it. Impedances add in series, and their inverses
-// add in parallel.
-pub spec fn Part.in_front_of(self, load: Quotient, s: Int) -> Quotient {
+// The impedance of this part and what's behind it. Impedances add in series, and their inverses add
+// in parallel.
+pub spec fn Part.in_front_of(self, behind: Quotient, s: Int) -> Quotient {
   match @placement {
-    :series => @impedance(s).plus(load)
-    :shunt => @impedance(s).inverse().plus(load.inverse()).inverse()
+    :series => @impedance(s).plus(behind)
+    :shunt => @impedance(s).inverse().plus(behind.inverse()).inverse()
   }
 }
 
-// The impedance at the terminals, with the first part next to them and a load behind the last.
-pub spec fn folded_onto(parts: [Part], load: Quotient, s: Int) -> Quotient {
-  last = parts.last() else return load
-  folded_onto(parts[..parts.size - 1], last.in_front_of(load, s), s)
+// The impedance at the terminals, with the first part next to them and `behind` after the last.
+pub spec fn folded_onto(parts: [Part], behind: Quotient, s: Int) -> Quotient {
+  last = parts.last() else return behind
+  folded_onto(parts[..parts.size - 1], last.in_front_of(behind, s), s)
 }
 
-// The rails are joined behind a last part in series, and left open behind a shunt.
+// With no load, the rails are joined behind a last part in series, and left open behind a shunt.
 pub spec fn far_end(last: Part) -> Quotient {
   match last.placement {
     :series => Quotient { top: 0, bottom: 1 }
@@ -51,37 +54,37 @@ pub spec fn far_end(last: Part) -> Quotient {
   }
 }
 
-// The impedance of a whole ladder, which may have a resistor across its far end.
+// The impedance of a whole ladder, with its load if it has one.
 pub spec fn folded(parts: [Part], load: Fraction?, s: Int) -> Quotient {
   if load is some(ohms) { return folded_onto(parts, ohms.exact(), s) }
   last = parts.last() else return Quotient { top: 0, bottom: 1 }
   folded_onto(parts, far_end(last), s)
 }
 
-// A part and a load that equal the old load can take its place.
+// If a part and what's behind it equal the rest of a ladder, they can take its place.
 pub proof fn one_more_part(
   parts: [Part],
   rest: Quotient,
   added: Part,
-  load: Quotient,
+  behind: Quotient,
   whole: Quotient,
   s: Int,
 ) {
-  require s > 0, added.in_front_of(load, s).gives(rest), folded_onto(parts, rest, s).gives(whole)
-  claim folded_onto(parts + [added], load, s).gives(whole)
+  require s > 0, added.in_front_of(behind, s).gives(rest), folded_onto(parts, rest, s).gives(whole)
+  claim folded_onto(parts + [added], behind, s).gives(whole)
 
-  equal_loads(parts, added.in_front_of(load, s), rest, s)
+  swapping_what_is_behind(parts, added.in_front_of(behind, s), rest, s)
 
   // The longer ladder equals the shorter one, which equals the whole.
   quotient.giving_is_transitive(
-    folded_onto(parts + [added], load, s),
+    folded_onto(parts + [added], behind, s),
     folded_onto(parts, rest, s),
     whole,
   )
 }
 
-// Swapping the load for an equal one changes nothing at the terminals.
-pub proof fn equal_loads(parts: [Part], a: Quotient, b: Quotient, s: Int) {
+// Swapping what's behind the parts for something equal changes nothing at the terminals.
+pub proof fn swapping_what_is_behind(parts: [Part], a: Quotient, b: Quotient, s: Int) {
   require s > 0, a.gives(b)
   claim folded_onto(parts, a, s).gives(folded_onto(parts, b, s))
 
@@ -91,6 +94,11 @@ pub proof fn equal_loads(parts: [Part], a: Quotient, b: Quotient, s: Int) {
       :shunt => quotient.adding_to_both(last.impedance(s).inverse(), a.inverse(), b.inverse())
     }
 
-    equal_loads(parts[..parts.size - 1], last.in_front_of(a, s), last.in_front_of(b, s), s)
+    swapping_what_is_behind(
+      parts[..parts.size - 1],
+      last.in_front_of(a, s),
+      last.in_front_of(b, s),
+      s,
+    )
   }
 }

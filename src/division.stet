@@ -18,7 +18,7 @@ pub type Obstacle =
   | negative(part: Part)     // The quotient is minus this part.
 
 // The impedance of what's behind the part.
-pub spec fn Step.load(self, s: Int) -> Quotient {
+pub spec fn Step.behind(self, s: Int) -> Quotient {
   match @part.placement {
     :series => @remainder.at(s)
     :shunt => @remainder.at(s).inverse()
@@ -72,7 +72,7 @@ pub spec fn Step.divides(self, impedance: Formula, end: End) -> Bool {
   opaque
 
   end.looks_like(impedance, @part, 1) and every s: Int {
-    if s > 0 { @part.in_front_of(@load(s), s).gives(impedance.at(s)) }
+    if s > 0 { @part.in_front_of(@behind(s), s).gives(impedance.at(s)) }
   }
 }
 
@@ -87,7 +87,7 @@ pub spec fn Obstacle.is_true_of(self, impedance: Formula, end: End) -> Bool {
 pub fn Step.rest(self) -> Formula? {
   claim (result is none) == @remainder.is_zero()
   claim if result is some(rest) {
-    every s: Int { rest.at(s) == @load(s) }
+    every s: Int { rest.at(s) == @behind(s) }
   }
 
   if @remainder.is_zero() { none } else { dividend(@remainder, @part.placement) }
@@ -194,7 +194,7 @@ pub fn peel(impedance: Formula, end: End) -> Step {
   claim if succeeds {
     every s: Int {
       if s > 0 {
-        result.part.in_front_of(result.load(s), s).gives(impedance.at(s))
+        result.part.in_front_of(result.behind(s), s).gives(impedance.at(s))
       }
     }
   }

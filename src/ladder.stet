@@ -74,17 +74,18 @@ pub fn Unfinished.peeled(self, end: End) -> Progress {
   step = division.peel(@rest, end)
   parts = @parts + [step.part]
   if step.rest() is some(rest) {
-    if rest.as_resistor() is some(ohms) {
+    if rest.as_resistor() is some(load) {
+      // Behind the new part is a resistor, which is the ladder's load.
       prove every s: Int {
-        if s > 0 { folded(parts, ohms, s).gives(@formula.at(s)) }
+        if s > 0 { folded(parts, load, s).gives(@formula.at(s)) }
       } by {
-        still_folds_back(self, step, ohms.exact(), s)
+        still_folds_back(self, step, load.exact(), s)
       }
 
-      return :finished(Ladder { formula: @formula, parts, load: ohms })
+      return :finished(Ladder { formula: @formula, parts, load })
     }
 
-    // The load is what's still to be built.
+    // Behind it is the rest of the ladder, which is still to be built.
     prove every s: Int {
       if s > 0 { folded_onto(parts, rest.at(s), s).gives(@formula.at(s)) }
     } by {
@@ -94,7 +95,7 @@ pub fn Unfinished.peeled(self, end: End) -> Progress {
     return :unfinished(Unfinished { formula: @formula, parts, rest })
   }
 
-  // Nothing is left, so the load is a short or an open circuit.
+  // Nothing is left, so behind it is a short or an open circuit, and the ladder has no load.
   prove every s: Int {
     if s > 0 { folded(parts, none, s).gives(@formula.at(s)) }
   } by {
@@ -117,26 +118,27 @@ pub fn Ladder.steps(self) -> List<Step> {
   steps
 }
 
-proof fn still_folds_back(ladder: Unfinished, step: Step, load: Quotient, s: Int) {
-  require s > 0, load.gives(step.load(s))
-  require step.part.in_front_of(step.load(s), s).gives(ladder.rest.at(s))
+// The step's part can join the ladder, with anything behind it that equals what the step leaves.
+proof fn still_folds_back(ladder: Unfinished, step: Step, behind: Quotient, s: Int) {
+  require s > 0, behind.gives(step.behind(s))
+  require step.part.in_front_of(step.behind(s), s).gives(ladder.rest.at(s))
   require folded_onto(ladder.parts, ladder.rest.at(s), s).gives(ladder.formula.at(s))
-  claim folded_onto(ladder.parts + [step.part], load, s).gives(ladder.formula.at(s))
+  claim folded_onto(ladder.parts + [step.part], behind, s).gives(ladder.formula.at(s))
 
   parts = ladder.parts + [step.part]
-  circuit.equal_loads(parts, load, step.load(s), s)
+  circuit.swapping_what_is_behind(parts, behind, step.behind(s), s)
 
-  // The new part and its load equal the old rest, so they can take its place.
+  // The new part and what's behind it equal the old rest, so they can take its place.
   circuit.one_more_part(
     ladder.parts,
     ladder.rest.at(s),
     step.part,
-    step.load(s),
+    step.behind(s),
     ladder.formula.at(s),
     s,
   )
-  behind = folded_onto(parts, step.load(s), s)
+  longer = folded_onto(parts, step.behind(s), s)
 
   // So the new ladder equals the old one, which equals the formula.
-  quotient.giving_is_transitive(folded_onto(parts, load, s), behind, ladder.formula.at(s))
+  quotient.giving_is_transitive(folded_onto(parts, behind, s), longer, ladder.formula.at(s))
 }

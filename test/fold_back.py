@@ -31,14 +31,14 @@ Part = namedtuple("Part", "letter placement end value shown size")
 
 
 def folded(parts, s):
-    load = None
+    behind = None
     for part in reversed(parts):
         own = part.value * s if part.letter == "L" else 1 / (part.value * s)
-        if load is None:
-            load = own
+        if behind is None:
+            behind = own
         else:
-            load = own + load if part.placement == "series" else 1 / (1 / own + 1 / load)
-    return load
+            behind = own + behind if part.placement == "series" else 1 / (1 / own + 1 / behind)
+    return behind
 
 
 def evaluated(formula, s):
