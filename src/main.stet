@@ -16,6 +16,7 @@ import ./ladder { Ladder }
 import ./parser { SyntaxError }
 import ./quantity { Quantity }
 import ./quotient
+import ./rating { Target }
 import ./reactance { Reactance }
 import ./report
 import ./response
@@ -188,11 +189,13 @@ fn Options.quantity(self) -> Quantity {
   if @admittance { :admittance } else { :impedance }
 }
 
-fn Options.scale(self) -> Scale {
-  Scale {
-    ohms: read_amount(@ohms, "--ohms has to be a number above zero, such as 50 or 1.2k"),
-    hertz: read_amount(@hertz, "--hertz has to be a number above zero, such as 440 or 7.1M"),
-    load: read_amount(@load, "--load has to be a number above zero, such as 50 or 1.2k"),
+fn Options.target(self) -> Target {
+  Target {
+    scale: Scale {
+      ohms: read_amount(@ohms, "--ohms has to be a number above zero, such as 50 or 1.2k"),
+      hertz: read_amount(@hertz, "--hertz has to be a number above zero, such as 440 or 7.1M"),
+    },
+    to_drive: read_amount(@load, "--load has to be a number above zero, such as 50 or 1.2k"),
   }
 }
 
@@ -200,7 +203,7 @@ fn Options.scale(self) -> Scale {
 // a few seconds, and every two more parts at least triple that.
 const many_ladders = Integer.from_int(10_000)
 
-fn print_ladders(buildable: Buildable, options: Options, scale: Scale) {
+fn print_ladders(buildable: Buildable, options: Options, target: Target) {
   total = search.count_ladders(buildable, options.ends)
   if total.compare(many_ladders) > 0 {
     // A filter that has more than one ladder needs both ends.
@@ -211,25 +214,25 @@ fn print_ladders(buildable: Buildable, options: Options, scale: Scale) {
   }
 
   limit: Int? = if options.all { none } else { options.top }
-  ladders = search.best_ladders(buildable, options.ends, scale, limit)
+  ladders = search.best_ladders(buildable, options.ends, target, limit)
   Console.print(report.summary(ladders, total))
-  if report.scale_note(ladders[0], scale) is some(note) { Console.print(note) }
+  if report.scale_note(ladders[0], target) is some(note) { Console.print(note) }
   for index, ladder in ladders {
-    Console.print("\n\n{report.describe(index + 1, ladder, scale, options.steps)}")
+    Console.print("\n\n{report.describe(index + 1, ladder, target, options.steps)}")
   }
 }
 
-fn build_lossless(impedance: Formula, options: Options, scale: Scale) -> u8 {
+fn build_lossless(impedance: Formula, options: Options, target: Target) -> u8 {
   reactance = Reactance(impedance) catch refusal {
     Console.print(explain.refusal(impedance, refusal))
     return cannot_be_built
   }
 
-  print_ladders(:lossless(reactance), options, scale)
+  print_ladders(:lossless(reactance), options, target)
   0
 }
 
-fn build_loaded(entered: Formula, impedance: Formula, options: Options, scale: Scale) -> u8 {
+fn build_loaded(entered: Formula, impedance: Formula, options: Options, target: Target) -> u8 {
   filter = Filter(impedance, options.ends) catch refusal {
     Console.print(explain.loaded_refusal(impedance, options.ends, refusal))
     if suggestion.find(entered, options.quantity(), options.ends) is some(found) {
@@ -242,7 +245,7 @@ fn build_loaded(entered: Formula, impedance: Formula, options: Options, scale: S
     return cannot_be_built
   }
 
-  print_ladders(:loaded(filter), options, scale)
+  print_ladders(:loaded(filter), options, target)
   0
 }
 
@@ -267,25 +270,25 @@ fn main() -> u8 {
   }
 
   options = read_options() catch e { return cli.report(e) }
-  scale = options.scale() catch e { return cli.report(e) }
+  target = options.target() catch e { return cli.report(e) }
   written = options.formula.text()
   quantity = options.quantity()
   entered = parser.parse(written, quantity) catch e { return report_syntax_error(written, e) }
   if quantity == :admittance { Console.print("Y(s) = {entered}") }
   impedance = quantity.to_impedance(entered) else {
-    if scale.load is not none { report_no_load() }
+    if target.to_drive is not none { report_no_load() }
     Console.print("\n{explain.open_circuit()}")
     return cannot_be_built
   }
 
   Console.print("Z(s) = {impedance}\n")
-  if scale.load is not none {
+  if target.to_drive is not none {
     if reactance.has_resistance(impedance) {
-      return build_loaded(entered, impedance, options, scale)
+      return build_loaded(entered, impedance, options, target)
     }
 
     report_no_load()
   }
 
-  build_lossless(impedance, options, scale)
+  build_lossless(impedance, options, target)
 }

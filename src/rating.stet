@@ -6,6 +6,10 @@ import ./fraction { Fraction, power_of_ten }
 import ./quotient { Quotient, larger, smaller, whole }
 import ./scale { Scale }
 
+// What a ladder is rated for: the scale that it's to be built at, and the resistance that it's to
+// drive, in real ohms. The formula decides a ladder's own load, which is compared with that.
+pub data Target { scale: Scale = Scale {}, to_drive: Fraction? = none }
+
 pub data Range { smallest: Fraction, largest: Fraction }
 spec data Span { smallest: Quotient, largest: Quotient }
 
@@ -33,21 +37,21 @@ spec fn is_practical(part: Part, scale: Scale) -> Bool {
 }
 
 // From 0.95 to 1.05 times the resistance that's to be driven.
-spec fn load_span(wanted: Fraction) -> Span {
+spec fn load_span(to_drive: Fraction) -> Span {
   claim result.smallest.is_at_most(result.largest)
 
   Span {
-    smallest: wanted.exact().times(Quotient { top: 95, bottom: 100 }),
-    largest: wanted.exact().times(Quotient { top: 105, bottom: 100 }),
+    smallest: to_drive.exact().times(Quotient { top: 95, bottom: 100 }),
+    largest: to_drive.exact().times(Quotient { top: 105, bottom: 100 }),
   }
 }
 
-spec fn is_practical_load(load: Fraction?, scale: Scale) -> Bool {
+spec fn is_practical_load(load: Fraction?, target: Target) -> Bool {
   opaque
 
-  (some(ohms), some(wanted)) = (load, scale.load) else return true
-  scaled = ohms.exact().times(scale.level())
-  load_span(wanted).smallest.is_at_most(scaled) and scaled.is_at_most(load_span(wanted).largest)
+  (some(ohms), some(to_drive)) = (load, target.to_drive) else return true
+  scaled = ohms.exact().times(target.scale.level())
+  load_span(to_drive).smallest.is_at_most(scaled) and scaled.is_at_most(load_span(to_drive).largest)
 }
 
 // How many times too small or too large a value is, or 1 if it's neither.
@@ -67,13 +71,13 @@ spec fn part_excess(part: Part, scale: Scale) -> Quotient {
   scaled_excess(part.kind, part.value.exact(), scale)
 }
 
-spec fn load_excess(load: Fraction?, scale: Scale) -> Quotient {
+spec fn load_excess(load: Fraction?, target: Target) -> Quotient {
   opaque
 
   claim whole(1).is_at_most(result)
 
-  (some(ohms), some(wanted)) = (load, scale.load) else return whole(1)
-  times_out_of_range(load_span(wanted), ohms.exact().times(scale.level()))
+  (some(ohms), some(to_drive)) = (load, target.to_drive) else return whole(1)
+  times_out_of_range(load_span(to_drive), ohms.exact().times(target.scale.level()))
 }
 
 // How many times the worst part is out of range after scaling, or 1 if none is.
@@ -128,8 +132,8 @@ spec fn spread_of(parts: [Part]) -> Quotient {
 pub spec data Score { excess: Quotient, spread: Quotient }
 
 // The load can be the worst part, but doesn't count in the spread.
-pub spec fn score_of(parts: [Part], load: Fraction?, scale: Scale) -> Score {
-  excess = larger(worst_excess(parts, scale), load_excess(load, scale))
+pub spec fn score_of(parts: [Part], load: Fraction?, target: Target) -> Score {
+  excess = larger(worst_excess(parts, target.scale), load_excess(load, target))
   Score { excess, spread: spread_of(parts) }
 }
 
@@ -153,11 +157,11 @@ pub fn practical_range(kind: Kind) -> Range {
   }
 }
 
-fn load_range(wanted: Fraction) -> Range {
-  claim result.smallest.exact().equals(load_span(wanted).smallest)
-  claim result.largest.exact().equals(load_span(wanted).largest)
+fn load_range(to_drive: Fraction) -> Range {
+  claim result.smallest.exact().equals(load_span(to_drive).smallest)
+  claim result.largest.exact().equals(load_span(to_drive).largest)
 
-  Range { smallest: percent_of(wanted, 95), largest: percent_of(wanted, 105) }
+  Range { smallest: percent_of(to_drive, 95), largest: percent_of(to_drive, 105) }
 }
 
 fn percent_of(value: Fraction, percent: Int) -> Fraction {
@@ -194,15 +198,15 @@ pub fn misfit(kind: Kind, value: Fraction) -> Misfit? {
 }
 
 // Returns none for a load that's practical once it's scaled, or if no resistance is to be driven.
-pub fn load_misfit(load: Fraction, scale: Scale) -> Misfit? {
-  claim times_out(result).exact().equals(load_excess(load, scale))
+pub fn load_misfit(load: Fraction, target: Target) -> Misfit? {
+  claim times_out(result).exact().equals(load_excess(load, target))
 
-  wanted = try scale.load
-  range = load_range(wanted)
-  scaled = scale.resistance_of(load)
+  to_drive = try target.to_drive
+  range = load_range(to_drive)
+  scaled = target.scale.resistance_of(load)
   proof {
-    exact = load.exact().times(scale.level())
-    equal_values_are_as_far_out(range.exact(), load_span(wanted), scaled.exact(), exact)
+    exact = load.exact().times(target.scale.level())
+    equal_values_are_as_far_out(range.exact(), load_span(to_drive), scaled.exact(), exact)
     sides_of_the_range(range.exact(), scaled.exact())
   }
 
@@ -232,15 +236,16 @@ pub spec fn Rating.exact(self) -> Score {
   Score { excess: @excess.exact(), spread: @spread.exact() }
 }
 
-pub fn rate(parts: [Part], load: Fraction?, scale: Scale) -> Rating {
-  claim result.exact().ties_with(score_of(parts, load, scale))
+pub fn rate(parts: [Part], load: Fraction?, target: Target) -> Rating {
+  claim result.exact().ties_with(score_of(parts, load, target))
 
   // A ladder is never called practical while a part or its load is out of range, or the reverse.
   claim result.excess.exact().is_at_most(whole(1))
-    == (is_practical_load(load, scale) and every part in parts { is_practical(part, scale) })
+    == (is_practical_load(load, target)
+      and every part in parts { is_practical(part, target.scale) })
 
-  coils = rate_kind(parts, :coil, scale)
-  capacitors = rate_kind(parts, :capacitor, scale)
+  coils = rate_kind(parts, :coil, target.scale)
+  capacitors = rate_kind(parts, :capacitor, target.scale)
   proof {
     quotient.multiplying_equals(
       coils.spread.exact(),
@@ -252,7 +257,7 @@ pub fn rate(parts: [Part], load: Fraction?, scale: Scale) -> Rating {
   }
 
   Rating {
-    excess: coils.excess.max(capacitors.excess).max(excess_of_load(load, scale)),
+    excess: coils.excess.max(capacitors.excess).max(excess_of_load(load, target)),
     spread: coils.spread.times(capacitors.spread),
   }
 }
@@ -299,11 +304,11 @@ fn excess_of(kind: Kind, value: Fraction, scale: Scale) -> Fraction {
   times_out(misfit(kind, scaled))
 }
 
-fn excess_of_load(load: Fraction?, scale: Scale) -> Fraction {
-  claim result.exact().equals(load_excess(load, scale))
+fn excess_of_load(load: Fraction?, target: Target) -> Fraction {
+  claim result.exact().equals(load_excess(load, target))
 
   ohms = load else return Fraction(1)
-  times_out(load_misfit(ohms, scale))
+  times_out(load_misfit(ohms, target))
 }
 
 fn range_of(parts: [Part], kind: Kind) -> Range? {
@@ -351,9 +356,9 @@ pub proof fn more_parts_are_never_better(
   parts: [Part],
   added: Part,
   load: Fraction?,
-  scale: Scale,
+  target: Target,
 ) {
-  claim score_of(parts, none, scale).is_as_good_as(score_of(parts + [added], load, scale))
+  claim score_of(parts, none, target).is_as_good_as(score_of(parts + [added], load, target))
 
   longer = parts + [added]
   spread_only_grows(parts, added, :coil)

@@ -7,8 +7,7 @@ import ./division
 import ./explain
 import ./fraction { Fraction }
 import ./ladder { Ladder }
-import ./rating { Misfit }
-import ./scale { Scale }
+import ./rating { Misfit, Target }
 import ./units
 
 // Says how many ladders there are, and how many of them follow.
@@ -26,28 +25,28 @@ pub fn summary(ladders: [Ladder], total: Integer) -> Text {
 }
 
 // Says what the values are scaled to, or suggests scaling if even the best ladder needs it.
-pub fn scale_note(best: Ladder, scale: Scale) -> Text? {
+pub fn scale_note(best: Ladder, target: Target) -> Text? {
   var changes = List<Text>()
-  if scale.ohms is some(ohms) {
+  if target.scale.ohms is some(ohms) {
     changes.push("from 1 ohm to {units.amount(ohms, "ohm", 12)}")
   }
 
-  if scale.hertz is some(hertz) {
+  if target.scale.hertz is some(hertz) {
     changes.push("from 1 rad/s to {units.amount(hertz, "Hz", 12)}")
   }
 
   if not changes.is_empty() { return "Scaled {changes.join(" and ")}." }
-  if rating.rate(best.parts, best.load, scale).is_in_range() { return none }
+  if rating.rate(best.parts, best.load, target).is_in_range() { return none }
   "If the formula is normalized, scale it with --ohms and --hertz before you trust the ranking."
 }
 
-pub fn describe(rank: Int, ladder: Ladder, scale: Scale, shows_steps: Bool) -> Text {
+pub fn describe(rank: Int, ladder: Ladder, target: Target, shows_steps: Bool) -> Text {
   parts = ladder.parts
   load = ladder.load
   var sections: List<List<Text>> = [
     ["Ladder {rank}: {form(parts)}", "Z(s) = {explain.continued_fraction(parts, load)}"],
-    diagram.draw(parts, load, scale),
-    parts_list(parts, load, scale) + [verdict(parts, load, scale)],
+    diagram.draw(parts, load, target.scale),
+    parts_list(parts, load, target) + [verdict(parts, load, target)],
   ]
   if shows_steps {
     var steps = explain.steps(ladder.formula.value, ladder.steps())
@@ -78,10 +77,10 @@ fn size_text(misfit: Misfit?) -> Text {
   }
 }
 
-fn parts_list(parts: [Part], load: Fraction?, scale: Scale) -> List<Text> {
+fn parts_list(parts: [Part], load: Fraction?, target: Target) -> List<Text> {
   var rows: List<List<Text>> = [["Part", "Placed", "End", "Value", "Size", "Exact, unscaled"]]
   for index, part in parts {
-    value = scale.value_of(part.kind, part.value)
+    value = target.scale.value_of(part.kind, part.value)
     rows.push([
       part.name(index),
       part.placement.name,
@@ -97,8 +96,8 @@ fn parts_list(parts: [Part], load: Fraction?, scale: Scale) -> List<Text> {
       circuit.load_name(parts),
       "load",
       "-",
-      units.amount(scale.resistance_of(ohms), "ohm"),
-      size_text(rating.load_misfit(ohms, scale)),
+      units.amount(target.scale.resistance_of(ohms), "ohm"),
+      size_text(rating.load_misfit(ohms, target)),
       "{ohms} ohm",
     ])
   }
@@ -106,8 +105,8 @@ fn parts_list(parts: [Part], load: Fraction?, scale: Scale) -> List<Text> {
   unicode.format_table(rows, []).lines().map(line => Text(line))
 }
 
-fn verdict(parts: [Part], load: Fraction?, scale: Scale) -> Text {
-  rated = rating.rate(parts, load, scale)
+fn verdict(parts: [Part], load: Fraction?, target: Target) -> Text {
+  rated = rating.rate(parts, load, target)
   worst = if rated.is_in_range() {
     "Every part is practical"
   } else {

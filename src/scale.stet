@@ -3,9 +3,8 @@ import ./circuit { Kind }
 import ./fraction { Fraction }
 import ./quotient { Quotient }
 
-// What's left out isn't scaled. `load` is the resistance that's to be driven, in real ohms, which
-// scales nothing and is only for rating.
-pub data Scale { ohms: Fraction? = none, hertz: Fraction? = none, load: Fraction? = none }
+// What's left out isn't scaled.
+pub data Scale { ohms: Fraction? = none, hertz: Fraction? = none }
 
 // This is right to 19 digits, and scaled values are printed with 4.
 const two_pi = Fraction(6_283_185_307_179_586_477, 1_000_000_000_000_000_000)

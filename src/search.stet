@@ -9,9 +9,8 @@ import ./filter { Filter }
 import ./formula { Formula }
 import ./fraction { Fraction }
 import ./ladder { Ladder, Progress, Unfinished }
-import ./rating { Rating, Score }
+import ./rating { Rating, Score, Target }
 import ./reactance { Reactance }
-import ./scale { Scale }
 
 // A formula that's known to have a ladder.
 pub type Buildable = lossless(Reactance) | loaded(Filter)
@@ -31,11 +30,11 @@ spec data ExactRank { score: Score, is_low: List<Bool> }
 
 spec fn Rank.exact(self) -> ExactRank { ExactRank { score: @rating.exact(), is_low: @is_low } }
 
-spec fn rank_of(parts: [Part], load: Fraction?, scale: Scale) -> ExactRank {
+spec fn rank_of(parts: [Part], load: Fraction?, target: Target) -> ExactRank {
   opaque
 
   is_low = parts.map(part => division.end_of(part) == :low)
-  ExactRank { score: rating.score_of(parts, load, scale), is_low }
+  ExactRank { score: rating.score_of(parts, load, target), is_low }
 }
 
 // It's more practical, or it's just as practical and takes the high end sooner.
@@ -47,13 +46,13 @@ spec fn ExactRank.is_before(self, other: ExactRank) -> Bool {
 }
 
 // No ladder is listed after one that it should come before.
-spec fn is_in_order(ladders: [Ladder], scale: Scale) -> Bool {
+spec fn is_in_order(ladders: [Ladder], target: Target) -> Bool {
   opaque
 
   every later in 0..ladders.size {
     every earlier in 0..later {
-      not rank_of(ladders[later].parts, ladders[later].load, scale)
-        .is_before(rank_of(ladders[earlier].parts, ladders[earlier].load, scale))
+      not rank_of(ladders[later].parts, ladders[later].load, target)
+        .is_before(rank_of(ladders[earlier].parts, ladders[earlier].load, target))
     }
   }
 }
@@ -72,23 +71,23 @@ fn comes_before(a: Candidate, b: Candidate) -> Bool { a.rank.is_before(b.rank) }
 // It always extends the best unfinished ladder. More parts never improve a rating, and nor does a
 // load, so ladders are finished in the order of their ranks, and most of the poor ones are never
 // worked out.
-pub fn best_ladders(buildable: Buildable, ends: Ends, scale: Scale, limit: Int?) -> List<Ladder> {
+pub fn best_ladders(buildable: Buildable, ends: Ends, target: Target, limit: Int?) -> List<Ladder> {
   claim every ladder in result { ladder.formula.value == buildable.formula() }
 
   // This rests on the test of each finished ladder below. A Heap's own claims need a comparison
   // that always returns, which isn't known of one that multiplies big numbers.
-  claim is_in_order(result, scale)
+  claim is_in_order(result, target)
 
   var found = List<Ladder>(), last_rank: Rank? = none, queue = Heap<Candidate>()
-  queue.push(candidate(:unfinished(Unfinished(buildable.formula())), scale), comes_before)
+  queue.push(candidate(:unfinished(Unfinished(buildable.formula())), target), comes_before)
   while found.size != limit {
     invariant every each in queue.items() { each.progress.formula() == buildable.formula() }
     invariant every each in queue.items() {
-      each.rank.is_of(each.progress.parts(), each.progress.load(), scale)
+      each.rank.is_of(each.progress.parts(), each.progress.load(), target)
     }
 
     // With this, it's enough to test each finished ladder against the last one.
-    invariant is_in_order(found, scale) and is_last_of(last_rank, found, scale)
+    invariant is_in_order(found, target) and is_last_of(last_rank, found, target)
 
     Candidate { progress, rank } = queue.pop(comes_before) else break
     match take progress {
@@ -97,14 +96,14 @@ pub fn best_ladders(buildable: Buildable, ends: Ends, scale: Scale, limit: Int?)
           panic("a ladder was finished out of order")
         }
 
-        proof listing_keeps_order(found, last_rank, ladder, rank, scale)
+        proof listing_keeps_order(found, last_rank, ladder, rank, target)
         found.push(ladder)
         last_rank = rank
       }
       :unfinished(ladder) => for end in next_ends(ladder, buildable, ends) {
         longer = ladder.peeled(end) catch _ { panic("every step at a pole gives a part") }
         if not ends_with_swapped_pair(longer.parts()) {
-          queue.push(candidate(longer, scale), comes_before)
+          queue.push(candidate(longer, target), comes_before)
         }
       }
     }
@@ -113,10 +112,10 @@ pub fn best_ladders(buildable: Buildable, ends: Ends, scale: Scale, limit: Int?)
   found
 }
 
-fn candidate(take progress: Progress, scale: Scale) -> Candidate {
-  claim result.progress == progress and result.rank.is_of(progress.parts(), progress.load(), scale)
+fn candidate(take progress: Progress, target: Target) -> Candidate {
+  claim result.progress == progress and result.rank.is_of(progress.parts(), progress.load(), target)
 
-  rated = rating.rate(progress.parts(), progress.load(), scale)
+  rated = rating.rate(progress.parts(), progress.load(), target)
   is_low = progress.parts().map(part => division.end_of(part) == :low)
   Candidate { progress, rank: Rank { rating: rated, is_low } }
 }

@@ -1,12 +1,13 @@
 import ./helpers { Drawn, Value, impedance_of, in_short }
 import ./parser
 import ./reactance
+import ./scale { Scale }
 
 fn lossless(formula: Str) -> Buildable { :lossless(Reactance(parser.parse(formula))) }
 fn loaded(formula: Str) -> Buildable { :loaded(Filter(parser.parse(formula), :both)) }
 
 fn listed(formula: Str, ends: Ends = :both) -> List<Text> {
-  best_ladders(lossless(formula), ends, Scale {}, none).map(each => in_short(each.parts))
+  best_ladders(lossless(formula), ends, Target {}, none).map(each => in_short(each.parts))
 }
 
 test "one or two parts make only one circuit" {
@@ -73,13 +74,13 @@ fn ends_taken(ladder: Ladder) -> Text {
     .join("")
 }
 
-fn check_search(buildable: Buildable, scale: Scale) {
-  found = best_ladders(buildable, :both, scale, none)
+fn check_search(buildable: Buildable, target: Target) {
+  found = best_ladders(buildable, :both, target, none)
   wirings = Set.of(found.map(wiring))
   expect wirings.size == found.size
   expect wirings == Set.of(every_ladder(Unfinished(buildable.formula())).map(wiring))
   expect count_ladders(buildable, :both) == Integer.from_int(found.size)
-  ratings = found.map(each => rating.rate(each.parts, each.load, scale))
+  ratings = found.map(each => rating.rate(each.parts, each.load, target))
   for rank, ladder in found {
     expect ladder.parts.size == match buildable {
       :lossless(reactance) => reactance.part_count()
@@ -97,7 +98,7 @@ fn check_search(buildable: Buildable, scale: Scale) {
   }
 
   for limit in [1, 2, 10] {
-    expect best_ladders(buildable, :both, scale, limit) == found.first_items(limit)
+    expect best_ladders(buildable, :both, target, limit) == found.first_items(limit)
   }
 }
 
@@ -107,16 +108,17 @@ test "any real circuit is accepted, and its ladders are each found once, best fi
   is_scaled: Bool,
 ) {
   scale = if is_scaled { Scale { ohms: Fraction(50), hertz: Fraction(4000) } } else { Scale {} }
-  check_search(reactance_of(first, others), scale)
+  check_search(reactance_of(first, others), Target { scale })
 }
 
 test "so are those of longer formulas" {
   var formula = "{each("s", "1/s", "s + 1/s", "0")}"
   for pole in 1..=4 { formula.add(" + s/(s^2 + {pole})") }
-  check_search(lossless(formula), Scale { ohms: Fraction(600), hertz: Fraction(1000) })
+  scale = Scale { ohms: Fraction(600), hertz: Fraction(1000) }
+  check_search(lossless(formula), Target { scale })
 }
 
-const radio = Scale { ohms: Fraction(50), hertz: Fraction(1_000_000) }
+const radio = Target { scale: Scale { ohms: Fraction(50), hertz: Fraction(1_000_000) } }
 
 test "of two ladders with the same rating, the one that takes the high end sooner comes first" {
   found = best_ladders(lossless("(s^3 + 2s) / (2s^2 + 1)"), :both, radio, none)
@@ -139,7 +141,7 @@ test "ties are settled that way all through a longer list" {
 
 test "a band-pass filter's ladders have different loads, and the one that's wanted comes first" {
   band_pass = loaded("(2s^4 + 2s^3 + 5s^2 + 2s + 2) / (s^3 + s^2 + s)")
-  found = best_ladders(band_pass, :both, Scale { ..radio, load: Fraction(50) }, none)
+  found = best_ladders(band_pass, :both, Target { ..radio, to_drive: Fraction(50) }, none)
   expect found.map(each => in_short(each.parts, each.load)) == [
     "series L 2, series C 1/2, shunt C 1, shunt L 1, load 1",
     "series L 2, shunt C 1/3, series C 1/6, shunt L 9, load 9",
@@ -155,7 +157,7 @@ test "any filter's ladders are each found once, best first" (
 ) {
   parts = ([first] + others.first_items(7)).map(each => each.part())
   filter = loaded(impedance_of(parts, Fraction(load)))
-  check_search(filter, Scale { ..radio, load: Fraction(50 * wanted) })
+  check_search(filter, Target { ..radio, to_drive: Fraction(50 * wanted) })
 }
 
 // Returns `count` parts from one end, which take turns to be in series and shunts.
@@ -173,5 +175,8 @@ fn from_end(end: End, count: Size, starts_in_series: Bool) -> List<Part> {
 test "so are those with up to four parts from each end, however they start" {
   parts =
     from_end(:high, each(1..=4), each(true, false)) + from_end(:low, each(0..=4), each(true, false))
-  check_search(loaded(impedance_of(parts, Fraction(2))), Scale { ..radio, load: Fraction(100) })
+  check_search(loaded(impedance_of(parts, Fraction(2))), Target {
+    ..radio,
+    to_drive: Fraction(100),
+  })
 }

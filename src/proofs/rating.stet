@@ -59,11 +59,11 @@ proof fn practical_parts_have_no_excess(part: Part, scale: Scale) {
   sides_of_the_range(practical_span(part.kind), part.value.exact().times(scale.factor(part.kind)))
 }
 
-proof fn practical_loads_have_no_excess(load: Fraction?, scale: Scale) {
-  about is_practical_load(load, scale)
-  claim is_practical_load(load, scale) == load_excess(load, scale).is_at_most(whole(1))
+proof fn practical_loads_have_no_excess(load: Fraction?, target: Target) {
+  about is_practical_load(load, target)
+  claim is_practical_load(load, target) == load_excess(load, target).is_at_most(whole(1))
 
-  if load is some(ohms) and scale.load is some(wanted) {
-    sides_of_the_range(load_span(wanted), ohms.exact().times(scale.level()))
+  if load is some(ohms) and target.to_drive is some(to_drive) {
+    sides_of_the_range(load_span(to_drive), ohms.exact().times(target.scale.level()))
   }
 }
