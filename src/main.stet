@@ -1,16 +1,13 @@
-// The command line. Only this module reads or prints anything.
+// One run of the command, from its arguments to its exit code. Only this module prints anything.
 import big { Integer }
 import cli
 import io
 import printf
-import system
-import unicode
 import ./circuit { folded }
-import ./expansion { Ends }
+import ./command_line { Options }
 import ./explain
 import ./filter { Filter }
 import ./formula { Formula }
-import ./fraction { Fraction }
 import ./grammar
 import ./ladder { Ladder }
 import ./parser { SyntaxError }
@@ -20,34 +17,8 @@ import ./rating { Target }
 import ./reactance { Reactance }
 import ./report
 import ./response
-import ./scale { Scale }
 import ./search { Buildable }
 import ./suggestion
-import ./units
-
-// Turns an impedance formula in s, such as "(s^4 + 10s^2 + 9) / (s^3 + 4s)", into ladders of coils
-// and capacitors, or explains why there are none.
-data Options {
-  formula: cli.AnyText,
-  admittance: Bool,    // read the formula as an admittance, Y = 1/Z
-  ohms: Text?,         // scale from 1 ohm to this, such as 50 or 1.2k
-  hertz: Text?,        // scale from 1 rad/s to this, such as 7.1M
-  load: Text?,         // let a ladder end in a resistor, and rate it against this many real ohms
-  ends: Ends = :both,  // which frequency ends to peel parts from
-  top: Count = 10,     // how many ladders to show
-  all: Bool,           // show every ladder, whatever --top says
-  steps: Bool,         // show each ladder's divisions
-}
-
-Options is cli.Cli {
-  formula as "FORMULA",
-  ohms as "--ohms R",
-  hertz as "--hertz F",
-  load as "--load R",
-  ends as "--ends"
-}
-
-type Count = Int where it >= 1
 
 // Every ladder that's shown folds back to the formula on the command line. With --admittance, that
 // formula is the ladder's admittance.
@@ -142,63 +113,6 @@ fn report_syntax_error(written: Str, error: SyntaxError) -> u8 {
   bad_input
 }
 
-// A formula may begin with a minus, so cli takes an unknown option for one. It still goes first, so
-// that it can answer --help.
-fn read_options() -> Options {
-  options = cli.read<Options>("ladder") catch e { fail unknown_option_error() else e }
-  if unknown_option_error() is some(e) { fail e }
-  options
-}
-
-fn unknown_option_error() -> cli.Error? {
-  var is_value = false
-  for argument in Env.args() {
-    if argument == "--" { break }
-    role: Role = if is_value { :other } else { role_of(argument) }
-    if role == :unknown_option {
-      return cli.invalid("ladder", "unknown option {system.unquoted_line(argument)}")
-    }
-
-    is_value = role == :needs_value
-  }
-
-  none
-}
-
-type Role = unknown_option | needs_value | other
-
-// Asks cli what it makes of this argument alone, so that Options is the only list of the options.
-fn role_of(argument: Str) -> Role {
-  name = argument.strip_prefix("--") else return :other
-  if not (name.char_list() is [first, ..] and unicode.is_letter(first)) { return :other }
-  _ = cli.parse<Options>("ladder", [argument]) catch e {
-    return if e.reason == :missing_value { :needs_value } else { :other }
-  }
-
-  :unknown_option  // It was taken for the formula.
-}
-
-fn read_amount(written: Text?, problem: LogLine) -> Fraction? {
-  amount = units.parse(try written) else fail cli.invalid("ladder", problem)
-  amount
-}
-
-fn Options.quantity(self) -> Quantity {
-  claim (result == :admittance) == @admittance
-
-  if @admittance { :admittance } else { :impedance }
-}
-
-fn Options.target(self) -> Target {
-  Target {
-    scale: Scale {
-      ohms: read_amount(@ohms, "--ohms has to be a number above zero, such as 50 or 1.2k"),
-      hertz: read_amount(@hertz, "--hertz has to be a number above zero, such as 440 or 7.1M"),
-    },
-    to_drive: read_amount(@load, "--load has to be a number above zero, such as 50 or 1.2k"),
-  }
-}
-
 // If every ladder's worst part comes late, the search can't skip any of them. This many then take
 // a few seconds, and every two more parts at least triple that.
 const many_ladders = Integer.from_int(10_000)
@@ -269,7 +183,7 @@ fn main() -> u8 {
       and response.strays(other: shown.formula) called
   }
 
-  options = read_options() catch e { return cli.report(e) }
+  options = command_line.read_options() catch e { return cli.report(e) }
   target = options.target() catch e { return cli.report(e) }
   written = options.formula.text()
   quantity = options.quantity()

@@ -1,6 +1,7 @@
 // These tests run the real main on a simulated machine.
 import server/scenarios { CommandResult, run_command }
 import ./circuit { Placement }
+import ./fraction { Fraction }
 import ./helpers { Drawn, Value, impedance_of }
 
 fn with_tool(scene: fn()) { scenarios.run(main, autostart: false, scene) }
