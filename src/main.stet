@@ -1,8 +1,6 @@
 // One run of the command, from its arguments to its exit code. Only this module prints anything.
-import big { Integer }
 import cli
 import io
-import printf
 import ./circuit { folded }
 import ./command_line { Options }
 import ./explain
@@ -10,7 +8,8 @@ import ./filter { Filter }
 import ./formula { Formula }
 import ./grammar
 import ./ladder { Ladder }
-import ./parser { SyntaxError }
+import ./messages
+import ./parser
 import ./quantity { Quantity }
 import ./quotient
 import ./rating { Target }
@@ -107,26 +106,9 @@ proof fn folding_reaches_the_text(written: [u8], quantity: Quantity, shown: Ladd
 const cannot_be_built: u8 = 1
 const bad_input: u8 = 2
 
-fn report_syntax_error(written: Str, error: SyntaxError) -> u8 {
-  indent = " ".repeat(written[..error.offset].char_count())
-  io.print_error("ladder: {error.message}\n  {printf.replace_control_chars(written)}\n  {indent}^")
-  bad_input
-}
-
-// If every ladder's worst part comes late, the search can't skip any of them. This many then take
-// a few seconds, and every two more parts at least triple that.
-const many_ladders = Integer.from_int(10_000)
-
 fn print_ladders(buildable: Buildable, options: Options, target: Target) {
   total = search.count_ladders(buildable, options.ends)
-  if total.compare(many_ladders) > 0 {
-    // A filter that has more than one ladder needs both ends.
-    advice = if buildable is :lossless(_) { " --ends high or low gives one quickly." } else { "" }
-    io.print_error(
-      "ladder: ranking {total} ladders may take very long and use gigabytes of memory.{advice}"
-    )
-  }
-
+  if search.may_be_long(total) { io.print_error(messages.long_search(buildable, total)) }
   limit: Int? = if options.all { none } else { options.top }
   ladders = search.best_ladders(buildable, options.ends, target, limit)
   Console.print(report.summary(ladders, total))
@@ -166,14 +148,7 @@ fn build_loaded(entered: Formula, impedance: Formula, options: Options, target: 
 fn warn_of_response() {
   // If both streams go to one file, this has to come after the suggestion.
   _ = Stdout.flush()
-  io.print_error(
-    "ladder: at some frequencies this suggestion is over 25% from your formula. "
-      + "Check its response before you build it."
-  )
-}
-
-fn report_no_load() {
-  io.print_error("ladder: this formula has no resistance, so there's no load for --load to rate.")
+  io.print_error(messages.straying_response())
 }
 
 fn main() -> u8 {
@@ -187,10 +162,14 @@ fn main() -> u8 {
   target = options.target() catch e { return cli.report(e) }
   written = options.formula.text()
   quantity = options.quantity()
-  entered = parser.parse(written, quantity) catch e { return report_syntax_error(written, e) }
+  entered = parser.parse(written, quantity) catch e {
+    io.print_error(messages.syntax_error(written, e))
+    return bad_input
+  }
+
   if quantity == :admittance { Console.print("Y(s) = {entered}") }
   impedance = quantity.to_impedance(entered) else {
-    if target.to_drive is not none { report_no_load() }
+    if target.to_drive is not none { io.print_error(messages.no_load()) }
     Console.print("\n{explain.open_circuit()}")
     return cannot_be_built
   }
@@ -201,7 +180,7 @@ fn main() -> u8 {
       return build_loaded(entered, impedance, options, target)
     }
 
-    report_no_load()
+    io.print_error(messages.no_load())
   }
 
   build_lossless(impedance, options, target)

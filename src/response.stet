@@ -1,21 +1,29 @@
 // Compares two formulas as complex numbers, at s = jw for every w above zero.
 import big { Integer }
 import ./formula { Formula }
+import ./fraction { Fraction }
 import ./polynomial { Polynomial }
 import ./sign
 
-// Whether at some frequency the two are further apart than 25% of the size of mine.
+// A suggestion with nearly the same coefficients can still be a quite different filter, since a
+// narrow band-pass filter's response moves by far more than they do. The owner draws that line at
+// a gap of 25% of the size of the formula that was entered.
+pub const widest_gap = Fraction(1, 4)
+
+// Whether at some frequency the two are further apart than `widest_gap` times the size of mine.
 pub fn strays(mine: Formula, other: Formula) -> Bool { sign.goes_negative(margin(mine, other)) }
 
-const sixteen = Polynomial.term(Integer.from_int(16), 0)
-const w_squared = Polynomial.term(Integer.from_int(1), 1)
-
-// Returns |mine|^2 - 16 |other - mine|^2 without its bottom, as a polynomial in w^2.
+// Returns (widest_gap * |mine|)^2 - |other - mine|^2 without its bottom, as a polynomial in w^2.
 fn margin(mine: Formula, other: Formula) -> Polynomial {
   own = mine.top.times(other.bottom)
   gap = other.top.times(mine.bottom).plus(own.negated())
-  squared_size(own).plus(sixteen.times(squared_size(gap)).negated())
+  allowed = squared(widest_gap.top).times(squared_size(own))
+  allowed.plus(squared(widest_gap.bottom).times(squared_size(gap)).negated())
 }
+
+fn squared(number: Integer) -> Polynomial { Polynomial.term(number.mul(number), 0) }
+
+const w_squared = Polynomial.term(Integer.from_int(1), 1)
 
 // Returns |p(jw)|^2 as a polynomial in w^2. The even powers are real, and the odd ones imaginary.
 fn squared_size(p: Polynomial) -> Polynomial {

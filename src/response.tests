@@ -1,5 +1,4 @@
 import ./helpers { Drawn, Value, impedance_of }
-import ./fraction { Fraction }
 import ./parser
 
 fn is_far(mine: Str, other: Str) -> Bool { strays(parser.parse(mine), parser.parse(other)) }

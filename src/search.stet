@@ -147,6 +147,12 @@ fn ends_with_swapped_pair(parts: [Part]) -> Bool {
   first.placement == second.placement and division.end_of(first) == :low
 }
 
+// If every ladder's worst part comes late, the search can't skip any of them. This many then take
+// a few seconds, and every two more parts at least triple that.
+const many_ladders = Integer.from_int(10_000)
+
+pub fn may_be_long(ladder_count: Integer) -> Bool { ladder_count.compare(many_ladders) > 0 }
+
 // Returns how many different ladders there are, without finding them.
 pub fn count_ladders(buildable: Buildable, ends: Ends) -> Integer {
   match buildable {

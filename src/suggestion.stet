@@ -21,6 +21,8 @@ pub data Suggestion {
   distance: Fraction,
 }
 
+// Rounding is only blamed for a difference of up to 0.1% in a coefficient. That's the owner's
+// limit, and leaves room for a table's five digits.
 const furthest = Fraction(1, 1000)
 
 // The line is built when it's entered as this quantity, and is as near as stated, which is within
