@@ -38,6 +38,9 @@ pub spec fn Refusal.is_true_of(self, formula: Formula, ends: Ends) -> Bool {
   }
 }
 
+// A resonant trap has no pole at either end.
+pub fn Refusal.could_be_a_trap(self) -> Bool { self is :step_failed(_, _, :no_pole) }
+
 // Fails with a Refusal. The formula has to be in lowest terms.
 pub fn Filter.new(formula: Formula, ends: Ends) -> Filter {
   require reactance.has_resistance(formula)
