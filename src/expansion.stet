@@ -1,13 +1,14 @@
 // The run of divisions that decides whether a formula can be built, and that a refusal shows.
-import ./circuit { folded_onto }
-import ./division { End, Step }
+import ./circuit { Part, folded_onto }
+import ./division { End, Obstacle, Step }
 import ./formula { Formula }
+import ./fraction { Fraction }
 
 // The ends that parts may be peeled from.
 pub type Ends = both | high | low
 
 // A step takes the high end whenever it's allowed and has a pole.
-pub spec fn Ends.first_choice(self, impedance: Formula) -> End {
+spec fn Ends.first_choice(self, impedance: Formula) -> End {
   match self {
     :both => if End.high.has_pole(impedance) { :high } else { :low }
     :high => :high
@@ -15,12 +16,51 @@ pub spec fn Ends.first_choice(self, impedance: Formula) -> End {
   }
 }
 
-pub fn Ends.next(self, impedance: Formula) -> End {
+fn Ends.next(self, impedance: Formula) -> End {
   require not impedance.is_zero()
   claim result == @first_choice(impedance)
 
   if self == :high or (self == :both and End.high.can_peel(impedance)) { :high } else { :low }
 }
+
+// The parts that came off, in order, and the load if a resistor was left behind them.
+pub data Expansion { parts: List<Part>, load: Fraction? }
+
+// The steps that worked, the impedance that they left, and why the next step failed.
+pub data DeadEnd { done: List<Step>, rest: Formula, obstacle: Obstacle }
+
+// A resistor is never a dead end, since it's the load.
+pub spec fn DeadEnd.is_true_of(self, formula: Formula, ends: Ends) -> Bool {
+  leads_to(formula, ends, @done, @rest)
+    and @obstacle.is_true_of(@rest, ends.first_choice(@rest))
+    and not @rest.is_zero()
+    and not @rest.is_resistor()
+}
+
+// Peels parts off until nothing is left, or just a resistor. Fails with a DeadEnd.
+pub fn expand(formula: Formula, ends: Ends) -> Expansion {
+  require not formula.is_zero()
+  claim if fails DeadEnd(dead_end) { dead_end.is_true_of(formula, ends) }
+
+  var done = List<Step>(), rest = formula
+  while rest.as_resistor() is none {
+    // This is what makes the steps that a refusal shows true ones.
+    invariant leads_to(formula, ends, done, rest) and not rest.is_zero()
+
+    step = division.peel(rest, ends.next(rest)) catch obstacle {
+      fail DeadEnd { done, rest, obstacle }
+    }
+
+    next = step.rest() else return Expansion { parts: parts_of(done) + [step.part], load: none }
+    proof one_more_step(formula, ends, done, rest, step, next)
+    rest = next
+    done.push(step)
+  }
+
+  Expansion { parts: parts_of(done), load: rest.as_resistor() }
+}
+
+fn parts_of(steps: [Step]) -> List<Part> { steps.map(step => step.part) }
 
 // What's still to be built after these steps.
 spec fn left_after(formula: Formula, done: [Step]) -> Formula? {
@@ -40,7 +80,7 @@ spec fn are_divisions(formula: Formula, ends: Ends, done: [Step]) -> Bool {
 
 // The steps lead from the formula to `rest`, and their parts, with `rest` behind them, fold back
 // to the formula.
-pub spec fn leads_to(formula: Formula, ends: Ends, done: [Step], rest: Formula) -> Bool {
+spec fn leads_to(formula: Formula, ends: Ends, done: [Step], rest: Formula) -> Bool {
   opaque
 
   are_divisions(formula, ends, done) and left_after(formula, done) == some(rest) and every s: Int {
@@ -50,7 +90,7 @@ pub spec fn leads_to(formula: Formula, ends: Ends, done: [Step], rest: Formula) 
   }
 }
 
-pub proof fn one_more_step(
+proof fn one_more_step(
   formula: Formula,
   ends: Ends,
   done: [Step],

@@ -1,8 +1,8 @@
 // Puts continued fractions, their division steps and the reason for a refusal, into words.
 import ./circuit { Part, Placement }
-import ./division { End, Obstacle, Step }
-import ./expansion { Ends }
-import ./filter { Failure }
+import ./division { End, Step }
+import ./expansion { DeadEnd, Ends }
+import ./filter { Leftover }
 import ./formula { Formula }
 import ./fraction { Fraction }
 import ./quantity { Quantity }
@@ -25,8 +25,8 @@ pub fn refusal(impedance: Formula, reason: Refusal) -> Text {
     :has_resistance(top, bottom) => (Test.no_resistance, resistance(top, bottom))
     :wrong_slope(end, power) =>
       (if end == :high { Test.high_end } else { Test.low_end }, wrong_slope(end, power))
-    :division_failed(done, rest, obstacle) =>
-      (Test.division, (steps(impedance, done) + failed_step(done.size, rest, obstacle)).join("\n"))
+    :division_failed(dead_end) =>
+      (Test.division, (steps(impedance, dead_end.done) + failed_step(dead_end)).join("\n"))
   }
 
   var lines: List<Text> = ["This can't be built from coils and capacitors alone.", ""]
@@ -43,22 +43,26 @@ pub fn open_circuit() -> Text {
 pub fn loaded_refusal(impedance: Formula, ends: Ends, reason: filter.Refusal) -> Text {
   proved require reason.is_true_of(impedance, ends)
 
-  :step_failed(done, rest, failure) = reason
-    else return "An impedance that's just a number is a plain resistor, with no coils or capacitors."
-  heading = "This can't be built as a ladder of coils and capacitors with a load."
-  lines = steps(impedance, done) + failed_loaded_step(done.size, rest, failure)
-  "{heading}\n\n{lines.join("\n")}"
+  lines = match reason {
+    :plain_resistor =>
+      return "An impedance that's just a number is a plain resistor, with no coils or capacitors."
+    :negative_part(dead_end) => steps(impedance, dead_end.done) + failed_step(dead_end)
+    :no_next_part(dead_end, leftover) =>
+      steps(impedance, dead_end.done) + leftover_step(dead_end, leftover)
+  }
+
+  "This can't be built as a ladder of coils and capacitors with a load.\n\n{lines.join("\n")}"
 }
 
-fn failed_loaded_step(index: Int, rest: Formula, failure: Failure) -> List<Text> {
-  why: Text = match failure {
-    :negative_part(part) => return failed_step(index, rest, :negative(part))
+fn leftover_step(dead_end: DeadEnd, leftover: Leftover) -> List<Text> {
+  why: Text = match leftover {
     :negative_load => "no load has a negative value."
     :no_pole => "it isn't a resistor, and goes like s or 1/s at neither end."
     :forbidden_end(end) => "its next part is at the {end.name} end. Try --ends both."
   }
 
-  ["  Step {index + 1}: what's left is Z = {rest.without_common_term()}", "    FAILED: {why}"]
+  rest = dead_end.rest.without_common_term()
+  ["  Step {dead_end.done.size + 1}: what's left is Z = {rest}", "    FAILED: {why}"]
 }
 
 pub fn untried_traps() -> Text {
@@ -110,8 +114,10 @@ pub fn load_step(parts: [Part], load: Fraction) -> Text {
   "  What's left is Z = {load}, so load {circuit.load_name(parts)} = {load} ohm"
 }
 
-fn failed_step(index: Int, rest: Formula, obstacle: Obstacle) -> List<Text> {
-  match obstacle {
+fn failed_step(dead_end: DeadEnd) -> List<Text> {
+  index = dead_end.done.size
+  rest = dead_end.rest
+  match dead_end.obstacle {
     :negative(part) => [
       step_heading(index, rest, part),
       "    quotient   {quotient(index, part, sign: "-")}",

@@ -1,7 +1,7 @@
-// The divisions that decide whether coils and capacitors with a load can make a formula.
+// Decides whether coils and capacitors with a load can make a formula.
 import ./circuit { Part }
-import ./division { End, Obstacle, Step }
-import ./expansion { Ends, leads_to }
+import ./division { End }
+import ./expansion { DeadEnd, Ends }
 import ./formula { Formula }
 import ./reactance
 
@@ -12,17 +12,16 @@ import ./reactance
 pub type Filter { pub readonly formula: Formula, pub readonly parts: List<Part> }
   claim not @formula.is_zero()
 
-pub type Refusal = plain_resistor | step_failed(done: List<Step>, rest: Formula, failure: Failure)
+pub type Refusal = plain_resistor | negative_part(DeadEnd) | no_next_part(DeadEnd, Leftover)
 
-pub type Failure =
-  | negative_part(Part)  // The quotient is minus this part.
+// Why what's left is neither a load nor the start of another part.
+pub type Leftover =
   | negative_load
   | no_pole
   | forbidden_end(End)  // The only pole is at this end, which --ends rules out.
 
-spec fn Failure.is_true_of(self, rest: Formula, ends: Ends) -> Bool {
+spec fn Leftover.is_true_of(self, rest: Formula, ends: Ends) -> Bool {
   match self {
-    :negative_part(part) => ends.first_choice(rest).looks_like(rest, part, -1)
     :negative_load => rest.is_number() and rest.top.at(1) * rest.bottom.at(1) < 0
     :no_pole => not rest.is_number() and not End.high.has_pole(rest) and not End.low.has_pole(rest)
     :forbidden_end(:high) => ends == :low and End.high.has_pole(rest) and not End.low.has_pole(rest)
@@ -32,14 +31,16 @@ spec fn Failure.is_true_of(self, rest: Formula, ends: Ends) -> Bool {
 
 pub spec fn Refusal.is_true_of(self, formula: Formula, ends: Ends) -> Bool {
   match self {
-    :plain_resistor => formula.is_number() and formula.top.at(1) * formula.bottom.at(1) > 0
-    :step_failed(done, rest, failure) =>
-      leads_to(formula, ends, done, rest) and failure.is_true_of(rest, ends)
+    :plain_resistor => formula.is_resistor()
+    :negative_part(dead_end) =>
+      dead_end.is_true_of(formula, ends) and dead_end.obstacle is :negative(_)
+    :no_next_part(dead_end, leftover) =>
+      dead_end.is_true_of(formula, ends) and leftover.is_true_of(dead_end.rest, ends)
   }
 }
 
 // A resonant trap has no pole at either end.
-pub fn Refusal.could_be_a_trap(self) -> Bool { self is :step_failed(_, _, :no_pole) }
+pub fn Refusal.could_be_a_trap(self) -> Bool { self is :no_next_part(_, :no_pole) }
 
 // Fails with a Refusal. The formula has to be in lowest terms.
 pub fn Filter.new(formula: Formula, ends: Ends) -> Filter {
@@ -48,26 +49,21 @@ pub fn Filter.new(formula: Formula, ends: Ends) -> Filter {
   claim if fails Refusal(reason) { reason.is_true_of(formula, ends) }
 
   if formula.as_resistor() is not none { fail Refusal.plain_resistor }
-  var done = List<Step>(), rest = formula
-  while rest.as_resistor() is none {
-    // This is what makes the steps that a refusal shows true ones.
-    invariant leads_to(formula, ends, done, rest) and not rest.is_zero()
-
-    step = division.peel(rest, ends.next(rest)) catch obstacle {
-      fail Refusal.step_failed(done, rest, failure_of(rest, obstacle))
-    }
-
-    next = step.rest() else panic("taking a coil or a capacitor away leaves the resistance")
-    proof expansion.one_more_step(formula, ends, done, rest, step, next)
-    rest = next
-    done.push(step)
+  expanded = expansion.expand(formula, ends) catch dead_end { fail refusal_at(dead_end) }
+  if expanded.load is none {
+    panic("taking a coil or a capacitor away leaves the resistance")
   }
 
-  Filter { formula, parts: done.map(step => step.part) }
+  Filter { formula, parts: expanded.parts }
 }
 
-fn failure_of(rest: Formula, obstacle: Obstacle) -> Failure {
-  if obstacle is :negative(part) { return :negative_part(part) }
+fn refusal_at(take dead_end: DeadEnd) -> Refusal {
+  if dead_end.obstacle is :negative(_) { return :negative_part(dead_end) }
+  leftover = leftover_of(dead_end.rest)
+  :no_next_part(dead_end, leftover)
+}
+
+fn leftover_of(rest: Formula) -> Leftover {
   if rest.is_number() { return :negative_load }
   if End.all.first_where(end => end.can_peel(rest)) is some(end) { return :forbidden_end(end) }
   :no_pole

@@ -13,25 +13,34 @@ test "low-pass, high-pass and band-pass filters divide down to a load" {
     == "series L 2, shunt C 1/3, series C 1/6, shunt L 9"
 }
 
+// Returns how many steps worked, and why what they left has no next part.
+fn leftover_in(formula: Str, ends: Ends = :both) -> (Size, Leftover)? {
+  _ = Filter(parser.parse(formula), ends) catch :no_next_part(dead_end, leftover) {
+    return (dead_end.done.size, leftover)
+  }
+
+  none
+}
+
 test "each failure is named, with the steps before it" {
   expect parts_of("50") fails :plain_resistor
-  expect parts_of("-50") fails :step_failed([], _, :negative_load)
-  expect parts_of("1/(s - 2)") fails :step_failed([_], _, :negative_load)
-  expect parts_of("s + 1 - 1/s") fails :step_failed([_], _, :negative_part(_))
-  expect parts_of("s + (s + 2)/(s + 1)") fails :step_failed([_], _, :no_pole)
-  expect parts_of("s^2") fails :step_failed([], _, :no_pole)
-  expect parts_of("s + 1/s + 1", :high) fails :step_failed([_], _, :forbidden_end(:low))
-  expect parts_of("s + 1/s + 1", :low) fails :step_failed([_], _, :forbidden_end(:high))
+  expect leftover_in("-50") is some((0, :negative_load))
+  expect leftover_in("1/(s - 2)") is some((1, :negative_load))
+  expect parts_of("s + 1 - 1/s") fails :negative_part(DeadEnd { done: [_], .. })
+  expect leftover_in("s + (s + 2)/(s + 1)") is some((1, :no_pole))
+  expect leftover_in("s^2") is some((0, :no_pole))
+  expect leftover_in("s + 1/s + 1", :high) is some((1, :forbidden_end(:low)))
+  expect leftover_in("s + 1/s + 1", :low) is some((1, :forbidden_end(:high)))
 }
 
 test "the low end is taken when the high end has no single pole" {
-  expect parts_of("s^2 + 1/s") fails :step_failed([_], _, :no_pole)
-  expect parts_of("s^2 + 1/s", :high) fails :step_failed([], _, :forbidden_end(:low))
+  expect leftover_in("s^2 + 1/s") is some((1, :no_pole))
+  expect leftover_in("s^2 + 1/s", :high) is some((0, :forbidden_end(:low)))
 }
 
 test "a resonant trap is refused, and so is a second resistor" {
-  expect parts_of("s + s/(s^2 + 1) + 1") fails :step_failed([_], _, :no_pole)
-  expect parts_of("s + 1 + 1/(s + 1)") fails :step_failed([_], _, :no_pole)
+  expect leftover_in("s + s/(s^2 + 1) + 1") is some((1, :no_pole))
+  expect leftover_in("s + 1 + 1/(s + 1)") is some((1, :no_pole))
 }
 
 test "any ladder of coils and capacitors with a load is accepted" (

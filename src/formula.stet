@@ -34,9 +34,12 @@ pub fn Formula.is_number(self) -> Bool {
   @top.coefficients.size == 1 and @bottom.coefficients.size == 1
 }
 
-// Returns the ohms of an impedance that's just a number above zero, as a resistor's is.
+// It's just a number above zero, as a resistor's impedance is.
+pub spec fn Formula.is_resistor(self) -> Bool { @is_number() and @top.at(1) * @bottom.at(1) > 0 }
+
+// Returns the resistor's ohms, if it is one.
 pub fn Formula.as_resistor(self) -> Fraction? {
-  claim (result is not none) == (@is_number() and @top.at(1) * @bottom.at(1) > 0)
+  claim (result is not none) == @is_resistor()
   claim if result is some(ohms) {
     every s: Int { ohms.exact().gives(@at(s)) }
   }

@@ -1,6 +1,6 @@
 // The tests that decide whether coils and capacitors alone can make a formula.
-import ./division { End, Obstacle, Step }
-import ./expansion { leads_to }
+import ./division { End }
+import ./expansion { DeadEnd }
 import ./formula { Formula }
 import ./polynomial { Polynomial }
 
@@ -18,7 +18,7 @@ pub type Refusal =
   | is_zero
   | has_resistance(top: Powers, bottom: Powers)
   | wrong_slope(end: End, power: Int)
-  | division_failed(done: List<Step>, rest: Formula, obstacle: Obstacle)
+  | division_failed(DeadEnd)
 
 // One of the powers below `end` is there, and leaves this remainder when it's halved.
 spec fn has_parity(polynomial: Polynomial, remainder: Int, end: Int) -> Bool {
@@ -52,11 +52,10 @@ pub spec fn Refusal.is_true_of(self, formula: Formula) -> Bool {
       and (end == :high or End.high.has_pole(formula))
       and not end.has_pole(formula)
       and power == end.slope_of(formula)
-    :division_failed(done, rest, obstacle) => is_odd(formula)
+    :division_failed(dead_end) => is_odd(formula)
       and End.high.has_pole(formula)
       and End.low.has_pole(formula)
-      and leads_to(formula, :high, done, rest)
-      and obstacle.is_true_of(rest, :high)
+      and dead_end.is_true_of(formula, :high)
   }
 }
 
@@ -72,7 +71,12 @@ pub fn Reactance.new(formula: Formula) -> Reactance {
     if not end.can_peel(formula) { fail Refusal.wrong_slope(end, end.slope(formula)) }
   }
 
-  divide_to_the_end(formula)
+  // One end is enough: if any ladder exists, so does this one.
+  expanded = expansion.expand(formula, :high) catch dead_end {
+    fail Refusal.division_failed(dead_end)
+  }
+
+  if expanded.load is not none { panic("a formula with no resistance leaves no resistor") }
   Reactance { formula }
 }
 
@@ -103,30 +107,6 @@ table is_lossless(top: Powers, bottom: Powers) -> Bool {
   :even | :odd  => true
   :odd  | :even => true
   _     | _     => false
-}
-
-// One end is enough: if any ladder exists, so does this one.
-fn divide_to_the_end(formula: Formula) {
-  claim if fails Refusal(reason) {
-    reason is :division_failed(done, rest, obstacle)
-      and leads_to(formula, :high, done, rest)
-      and obstacle.is_true_of(rest, :high)
-  }
-
-  var done = List<Step>(), rest = formula
-  loop {
-    // This is what makes the steps that a refusal shows true ones.
-    invariant leads_to(formula, :high, done, rest)
-
-    step = division.peel(rest, :high) catch obstacle {
-      fail Refusal.division_failed(done, rest, obstacle)
-    }
-
-    next = step.rest() else return
-    proof expansion.one_more_step(formula, :high, done, rest, step, next)
-    rest = next
-    done.push(step)
-  }
 }
 
 // The number of parts in each of its ladders.

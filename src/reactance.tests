@@ -1,3 +1,4 @@
+import ./division { Obstacle }
 import ./parser
 
 fn tested(formula: Str) -> Reactance { Reactance(parser.parse(formula)) }
@@ -8,15 +9,24 @@ fn is_accepted(formula: Str) -> Bool {
   true
 }
 
+// Returns how many divisions worked, and what stopped the next.
+fn obstacle_in(formula: Str) -> (Size, Obstacle)? {
+  _ = tested(formula) catch :division_failed(dead_end) {
+    return (dead_end.done.size, dead_end.obstacle)
+  }
+
+  none
+}
+
 test "each test refuses what it should" {
   expect tested("s - s") fails :is_zero
   expect tested("50") fails :has_resistance(:even, :even)
   expect tested("(s + 1) / s") fails :has_resistance(:mixed, :odd)
   expect tested("s^3 + s") fails :wrong_slope(:high, 3)
   expect tested("(s^2 + 1) / s^3") fails :wrong_slope(:low, -3)
-  expect tested("-s") fails :division_failed([], _, :negative(_))
-  expect tested("(s^2 - 1) / s") fails :division_failed([_], _, :negative(_))
-  expect tested("(s^4 + s^2 + 1) / (s^3 + s)") fails :division_failed([_], _, :wrong_slope(-3))
+  expect obstacle_in("-s") is some((0, :negative(_)))
+  expect obstacle_in("(s^2 - 1) / s") is some((1, :negative(_)))
+  expect obstacle_in("(s^4 + s^2 + 1) / (s^3 + s)") is some((1, :wrong_slope(-3)))
 }
 
 test "a factor that cancels doesn't count against a formula" {
