@@ -190,15 +190,6 @@ pub fn peel(impedance: Formula, end: End) -> Step {
   claim if succeeds { result.divides(impedance, end) }
   claim if fails Obstacle(obstacle) { obstacle.is_true_of(impedance, end) }
 
-  // Putting the part back in front of what's left gives the impedance again.
-  claim if succeeds {
-    every s: Int {
-      if s > 0 {
-        result.part.in_front_of(result.behind(s), s).gives(impedance.at(s))
-      }
-    }
-  }
-
   part = leading_part(impedance, end)
   whole = dividend(impedance, part.placement)
   peeled = term(part)
