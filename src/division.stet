@@ -150,7 +150,7 @@ pub fn dividend(impedance: Formula, placement: Placement) -> Formula {
 
 // Returns the part's term in the continued fraction: its impedance in series, or its admittance as
 // a shunt.
-pub fn term(part: Part) -> Formula {
+fn term(part: Part) -> Formula {
   claim every s: Int {
     result.at(s)
       == if part.placement == :series { part.impedance(s) } else { part.impedance(s).inverse() }

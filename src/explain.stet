@@ -1,11 +1,11 @@
-// Puts continued fractions, their division steps and the reason for a refusal, into words.
-import ./circuit { Part, Placement }
+// Puts division steps, and the reason for a refusal, into words.
+import ./circuit { Part }
+import ./continued_fraction { Spelling }
 import ./division { End, Step }
 import ./expansion { DeadEnd, Ends }
 import ./filter { Leftover }
 import ./formula { Formula }
 import ./fraction { Fraction }
-import ./quantity { Quantity }
 import ./reactance { Powers, Refusal }
 
 // The tests, in the order that they're made.
@@ -142,47 +142,5 @@ fn step_heading(index: Int, impedance: Formula, part: Part) -> Text {
 
 fn quotient(index: Int, part: Part, sign: Str) -> Text {
   value = "{part.name(index)} = {sign}{part.value} {part.kind.unit}"
-  "{sign}{term(part)}, so {part.placement.name} {part.kind.name} {value}"
-}
-
-// Writes a ladder as its continued fraction, in a form that can be entered again.
-pub fn continued_fraction(parts: [Part], load: Fraction?) -> Text {
-  var terms = parts.map(part => (part.placement, term(part)))
-  if load is some(ohms) and parts.last() is some(last) {
-    terms.push((last.placement, "{if last.placement == :series { ohms } else { ohms.inverse() }}"))
-  }
-
-  nested(terms, :impedance)
-}
-
-// Writes this quantity of a ladder. Each term is an impedance in series, or an admittance as a
-// shunt.
-pub fn nested(terms: [(Placement, Text)], quantity: Quantity) -> Text {
-  var text = "", depth = 0
-  var previous: Placement = if quantity == :impedance { :series } else { :shunt }
-  for index, (placement, written) in terms {
-    if index > 0 { text.add(" + ") }
-    if placement != previous {
-      text.add("1/(")
-      depth += 1
-    }
-
-    text.add(written)
-    previous = placement
-  }
-
-  text + ")".repeat(depth)
-}
-
-// Writes a part's term compactly, as in "3s/2" or "3/(2s)".
-fn term(part: Part) -> Text {
-  ratio = division.term(part)
-  bottom = "{ratio.bottom}"
-  if bottom == "1" {
-    "{ratio.top}"
-  } else if bottom != "s" and bottom.ends_with("s") {
-    "{ratio.top}/({bottom})"
-  } else {
-    "{ratio.top}/{bottom}"
-  }
+  "{sign}{Spelling.exact.term(part)}, so {part.placement.name} {part.kind.name} {value}"
 }

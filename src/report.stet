@@ -2,6 +2,7 @@
 import big { Integer }
 import unicode
 import ./circuit { Part }
+import ./continued_fraction
 import ./diagram
 import ./division
 import ./explain
@@ -43,8 +44,9 @@ pub fn scale_note(best: Ladder, target: Target) -> Text? {
 pub fn describe(rank: Int, ladder: Ladder, target: Target, shows_steps: Bool) -> Text {
   parts = ladder.parts
   load = ladder.load
+  formula = continued_fraction.written(parts, load, :impedance, :exact)
   var sections: List<List<Text>> = [
-    ["Ladder {rank}: {form(parts)}", "Z(s) = {explain.continued_fraction(parts, load)}"],
+    ["Ladder {rank}: {form(parts)}", "Z(s) = {formula}"],
     diagram.draw(parts, load, target.scale),
     parts_list(parts, load, target) + [verdict(parts, load, target)],
   ]

@@ -1,9 +1,8 @@
 // Looks for a formula that's near a refused one, and can be built. The fit proposes one, and an
 // exact check of the very line that's to be printed decides.
+import ./continued_fraction
 import ./distance { is_distance }
-import ./division
 import ./expansion { Ends }
-import ./explain
 import ./filter { Filter }
 import ./fit { Guess }
 import ./formula { Formula }
@@ -59,7 +58,7 @@ fn suggest(guess: Guess, refused: Formula, quantity: Quantity, ends: Ends) -> Su
   claim if result is some(found) { found.is_true_of(refused, quantity, ends) }
 
   for digit_count in [5, 9] {
-    line = written(guess, quantity, digit_count)
+    line = line_for(guess, quantity, digit_count)
     if checked(line, refused, quantity, ends) is some(found) { return found }
   }
 
@@ -85,16 +84,9 @@ fn built_formula(line: Str, quantity: Quantity, ends: Ends) -> Formula? {
 
 // A continued fraction stays exact with rounded values. Multiplied out, it would need the digits of
 // all of them in each coefficient.
-fn written(guess: Guess, quantity: Quantity, digit_count: Int) -> Text {
-  var terms = guess.parts.map(part => {
-    value = units.decimal(part.value, digit_count)
-    (part.placement, if division.end_of(part) == :high { "{value}s" } else { "1/({value}s)" })
-  })
-
-  load = units.decimal(guess.load, digit_count)
-  last = guess.parts[guess.parts.size - 1].placement
-  terms.push((last, if last == :series { load } else { "1/{load}" }))
-  "{quantity.label} = {explain.nested(terms, quantity)}"
+fn line_for(guess: Guess, quantity: Quantity, digit_count: Int) -> Text {
+  text = continued_fraction.written(guess.parts, guess.load, quantity, :decimal(digit_count))
+  "{quantity.label} = {text}"
 }
 
 pub fn describe(suggestion: Suggestion) -> Text {

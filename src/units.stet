@@ -26,7 +26,7 @@ pub fn parse(text: Str) -> Fraction? {
   none
 }
 
-type DigitCount = Int where it >= 2
+pub type DigitCount = Int where it >= 2
 
 // The first of `digits` stands for 10^exponent.
 data Rounded { digits: Text, exponent: Int }
