@@ -1,4 +1,4 @@
-// Polynomials in s, with whole coefficients of any size.
+// Polynomials in s, with whole coefficients of any size. The proofs rest on this arithmetic.
 import big { Integer }
 import ./fraction
 
@@ -158,25 +158,6 @@ pub fn Polynomial.times(self, other: Polynomial) -> Polynomial {
   product
 }
 
-// Puts 2^octaves * s in place of s.
-pub fn Polynomial.stretched(self, octaves: Size) -> Polynomial {
-  Polynomial(List.filled_by(@coefficients.size, power => @coefficients[power].shl(octaves * power)))
-}
-
-// Puts s + 1 in place of s, by Horner's rule.
-pub fn Polynomial.shifted(self) -> Polynomial {
-  var sum = List<Integer>()
-  for coefficient in reverse @coefficients {
-    sum.insert(0, coefficient)
-    for power in 1..sum.size { sum[power - 1] = sum[power - 1].add(sum[power]) }
-  }
-
-  Polynomial(sum)
-}
-
-// Puts 1/s in place of s, and multiplies by the highest power of s.
-pub fn Polynomial.reversed(self) -> Polynomial { Polynomial(@coefficients.reversed()) }
-
 // Returns the quotient, for a divisor that's known to leave no remainder.
 pub fn Polynomial.divided_exactly(self, divisor: Polynomial) -> Polynomial {
   require not divisor.is_zero()
@@ -199,6 +180,9 @@ pub fn Polynomial.divided_exactly(self, divisor: Polynomial) -> Polynomial {
   Polynomial { coefficients: quotient }
 }
 
+// What follows finds factors to cancel, or prints, and is only tested. No claim needs a factor to
+// be right, since `divided_exactly` stops at one that doesn't divide.
+
 // Returns the largest single term, such as 6s^2, that divides both. It's much quicker to find than
 // their `common_factor`.
 pub fn common_term(a: Polynomial, b: Polynomial) -> Polynomial {
@@ -207,51 +191,24 @@ pub fn common_term(a: Polynomial, b: Polynomial) -> Polynomial {
   Polynomial.term(fraction.gcd(a.content(), b.content()), min(a.lowest_power(), b.lowest_power()))
 }
 
-// Returns the greatest common divisor, apart from a constant factor, by Euclid's algorithm.
+// Returns the greatest common divisor, apart from a constant factor.
 pub fn common_factor(a: Polynomial, b: Polynomial) -> Polynomial {
-  var kept = a.without_content(), next = b.without_content()
+  last_remainder(a, b, each => each.without_content())
+}
+
+// This is Euclid's algorithm. `reduced` keeps the coefficients short at each step.
+pub fn last_remainder(
+  a: Polynomial,
+  b: Polynomial,
+  reduced: fn(Polynomial) -> Polynomial,
+) -> Polynomial {
+  var kept = reduced(a), next = reduced(b)
   while not next.is_zero() {
-    remainder = kept.scaled_remainder(next).without_content()
+    remainder = reduced(kept.scaled_remainder(next))
     kept = replace(edit next, remainder)
   }
 
   kept
-}
-
-// Divides out every squared factor, so that no root is repeated.
-pub fn Polynomial.without_squares(self) -> Polynomial {
-  if @is_zero() or surely_share_no_factor(self, @derivative()) { return self }
-
-  // The derivative has each factor once less.
-  extra = common_factor(self, @derivative())
-  repeated = common_factor(extra, @divided_exactly(extra))
-  if repeated.highest_power() == 0 { return self }
-  @divided_exactly(repeated.times(repeated)).without_squares()
-}
-
-fn Polynomial.derivative(self) -> Polynomial {
-  Polynomial(List.filled_by(@highest_power(), power => @coefficients[power + 1].mul_int(power + 1)))
-}
-
-// `common_factor` can take minutes with long coefficients. This is the same algorithm modulo a
-// prime, which keeps any common factor so long as it keeps a's highest term.
-fn surely_share_no_factor(a: Polynomial, b: Polynomial) -> Bool {
-  var kept = a.modulo_prime(), next = b.modulo_prime()
-  if kept.coefficients.size < a.coefficients.size { return false }
-  while not next.is_zero() {
-    remainder = kept.scaled_remainder(next).modulo_prime()
-    kept = replace(edit next, remainder)
-  }
-
-  kept.highest_power() == 0
-}
-
-const prime = Integer.from_int(2_147_483_647)
-
-fn Polynomial.modulo_prime(self) -> Polynomial {
-  Polynomial(
-    @coefficients.map(each => each.div_rem_floor(prime)?.remainder else panic("a prime isn't zero"))
-  )
 }
 
 // Returns a constant multiple of the remainder, so that no coefficient has to be a fraction.

@@ -1,8 +1,8 @@
-type Coefficient = Int where -9 <= it <= 9
+pub type Coefficient = Int where -9 <= it <= 9
 type Coefficients = List<Coefficient> where it.size <= 6
 
 // The coefficients start with the constant.
-fn polynomial(coefficients: [Int]) -> Polynomial {
+pub fn polynomial(coefficients: [Int]) -> Polynomial {
   var sum = Polynomial.zero()
   for power, each in coefficients {
     sum = sum.plus(Polynomial.term(Integer.from_int(each), power))
@@ -44,27 +44,4 @@ test "a common factor is found whole" (shared_part: Coefficients, other: Coeffic
   found =
     common_factor(factor.times(drawn(other)), factor.times(drawn(other).plus(polynomial([1]))))
   expect found == factor or found == factor.negated()
-}
-
-type Count = Int where 0 <= it <= 5
-
-test "without its squares, a polynomial keeps each factor that it has an odd number of times" (
-  counts: [Count; 4],
-  scale: Coefficient,
-) {
-  factors = [polynomial([0, 1]), polynomial([3, -2]), polynomial([-2, 0, 1]), polynomial([1, 1, 1])]
-  var whole = polynomial([scale]), expected = polynomial([scale])
-  for at, factor in factors {
-    for _ in 0..counts[at] { whole = whole.times(factor) }
-    if counts[at] % 2 == 1 { expected = expected.times(factor) }
-  }
-
-  expect whole.without_squares() == expected
-}
-
-test "the prime neither hides a square nor makes one up" {
-  modulus = prime.to_int() else panic("it's small")
-  hidden = polynomial([-1, modulus])
-  expect hidden.times(hidden).without_squares() == polynomial([1])
-  expect polynomial([-modulus, 0, 1]).without_squares() == polynomial([-modulus, 0, 1])
 }

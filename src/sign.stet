@@ -1,6 +1,8 @@
 // Decides exactly whether a polynomial is ever below zero, for any number above zero. Nothing is
-// sampled, so no dip is too narrow to be found.
+// sampled, so no dip is too narrow to be found. This is only tested.
+import big { Integer }
 import ./polynomial { Polynomial }
+import ./squares
 
 // This is Vincent's method. A piece has the signs that the polynomial has on some interval, spread
 // over all the numbers above zero. It's cut in two until its coefficients give the answer.
@@ -9,7 +11,7 @@ pub fn goes_negative(whole: Polynomial) -> Bool {
   var pieces = Deque<Polynomial>()
 
   // A square doesn't change the sign, but the cutting might never end where one touches zero.
-  pieces.push_back(whole.without_squares())
+  pieces.push_back(squares.divided_out(whole))
   while pieces.pop_front() is some(piece) {
     if not piece.coefficients.any(each => each.negative) { continue }
 
@@ -18,9 +20,9 @@ pub fn goes_negative(whole: Polynomial) -> Bool {
       return true
     }
 
-    scaled = piece.stretched(rootless_octaves(piece))
-    pieces.push_back(scaled.shifted())             // from 1 up
-    pieces.push_back(scaled.reversed().shifted())  // from 1 down
+    scaled = stretched(piece, rootless_octaves(piece))
+    pieces.push_back(shifted(scaled))            // from 1 up
+    pieces.push_back(shifted(reversed(scaled)))  // from 1 down
   }
 
   false
@@ -44,3 +46,23 @@ fn rootless_octaves(piece: Polynomial) -> Size {
 
   limits.min() else panic("a coefficient is negative")
 }
+
+// Puts 2^octaves * s in place of s.
+fn stretched(piece: Polynomial, octaves: Size) -> Polynomial {
+  coefficients = piece.coefficients
+  Polynomial(List.filled_by(coefficients.size, power => coefficients[power].shl(octaves * power)))
+}
+
+// Puts s + 1 in place of s, by Horner's rule.
+fn shifted(piece: Polynomial) -> Polynomial {
+  var sum = List<Integer>()
+  for coefficient in reverse piece.coefficients {
+    sum.insert(0, coefficient)
+    for power in 1..sum.size { sum[power - 1] = sum[power - 1].add(sum[power]) }
+  }
+
+  Polynomial(sum)
+}
+
+// Puts 1/s in place of s, and multiplies by the highest power of s.
+fn reversed(piece: Polynomial) -> Polynomial { Polynomial(piece.coefficients.reversed()) }
