@@ -70,7 +70,7 @@ test "a negative part is blamed on its own step, however deep it is" {
     }
 }
 
-test "so is a quotient that isn't a part" {
+test "a quotient that isn't a part is blamed on its own step, however deep it is" {
   good = each(1..=11)
   text = explained(behind_good_parts(good, "s^3 + 1/s"))
   expect step_names(text) == List.filled_by(good + 1, index => "Step {index + 1}")

@@ -10,11 +10,11 @@ test "errors that can't all be zero are shared out" {
   )
 }
 
-test "it follows a narrow, curved valley to the bottom" {
+test "minimizing follows a narrow, curved valley to the bottom" {
   expect is_at(minimize([-1.2, 1.0], at => [10.0 * (at[1] - at[0] * at[0]), 1.0 - at[0]]), 1.0, 1.0)
 }
 
-test "it stays where it is if no step helps" {
+test "minimizing stays at the start if no step helps" {
   error = each(0.0, 1.0, F64.nan())
   expect minimize([3.0, 4.0], _ => [error]) == [3.0, 4.0]
 }

@@ -417,7 +417,7 @@ test "a formula with no pole at either end is refused, with its steps" with scen
   })
 }
 
-test "so is one whose only pole is at the end that --ends forbids" with scenarios {
+test "a filter whose only pole is at the end that --ends forbids is refused" with scenarios {
   expected = """
     Z(s) = (s^2 + s + 1) / s
 
@@ -473,7 +473,7 @@ test "with no resistance, --load only adds a line that says there's no load" wit
   })
 }
 
-test "the options choose among a filter's ladders too" with scenarios {
+test "the options choose which of a filter's ladders are shown" with scenarios {
   with_tool(() => {
     band_pass = "'s + 1/s + 1/(2s + 2/s + 1/(s + 1/s + 1))' --load 1"
     all = run_command("{band_pass} --top 1 --all").stdout
@@ -734,7 +734,7 @@ test "a sound filter with a trap is told that traps aren't tried" with scenarios
   })
 }
 
-test "so is an admittance that starts with a trap" with scenarios {
+test "an admittance that starts with a trap is told that traps aren't tried" with scenarios {
   expected = """
     Y(s) = (s^2 + 1) / (s^2 + s + 1)
     Z(s) = (s^2 + s + 1) / (s^2 + 1)
@@ -778,7 +778,7 @@ test "no sound filter with a trap is left with a bare refusal" (
   })
 }
 
-test "no other refusal mentions traps" with scenarios {
+test "a refusal doesn't mention traps if it has another fault, or a suggestion" with scenarios {
   (command, reason) = each(
     ("'s + s/(s^2 + 2) + 1'", "try --load"),
     ("'s^3 + s' --load 1", "Z goes like s^3"),
@@ -872,7 +872,8 @@ test "a suggestion that's a quite different filter comes with a warning" with sc
   })
 }
 
-test "so does an admittance's, even with 16 digits" with scenarios {
+test "an admittance's suggestion that strays comes with a warning, even with 16 digits"
+    with scenarios {
   // A ten-part Butterworth band-pass filter with a 10% bandwidth.
   formula = "(6.180339887498948s^10 + 0.9999999999999997s^9 + 31.06350283636973s^8 + "
     + "4.016180339887497s^7 + 62.28980907161445s^6 + 6.032391581474434s^5 + "

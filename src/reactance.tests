@@ -35,7 +35,7 @@ test "a factor that cancels doesn't count against a formula" {
 
 // Foster's theorem says which formulas can be built, without any dividing: those whose poles and
 // zeros are single and take turns along the frequency axis, starting at 0, with a positive factor.
-test "agrees with Foster's theorem on every order of up to five poles and zeros" {
+test "what's accepted agrees with Foster's theorem, for up to five poles and zeros in any order" {
   count = each(0..=5)
   for choices in 0..(2 << count) {
     is_zero = List.filled_by(count + 1, at => (choices >> at) % 2 == 1)

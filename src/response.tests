@@ -11,13 +11,13 @@ test "the limit is 25% of the size of mine, and exactly that is allowed" {
 
 test "phase counts, even if the sizes are the same" { expect is_far("s^2 + s + 1", "s^2 - s + 1") }
 
-test "the lowest and the highest frequencies count" {
+test "a gap at the lowest or the highest frequencies counts" {
   expect is_far("s + 1e-999", "s + 1.26e-999")
   expect is_far("1e-999 s + 1", "1.26e-999 s + 1")
   expect not is_far("s + 1", each("s + 1.25", "1.25s + 1"))
 }
 
-test "so does one where mine alone is zero or infinite" {
+test "a frequency where mine alone is zero or infinite counts as a gap" {
   expect is_far("s^2 + 2", "s^2 + 1e-99 s + 2")
   expect is_far("1 / (s^2 + 2)", "1 / (s^2 + 1e-99 s + 2)")
 }

@@ -111,7 +111,7 @@ test "any real circuit is accepted, and its ladders are each found once, best fi
   check_search(reactance_of(first, others), Target { scale })
 }
 
-test "so are those of longer formulas" {
+test "the ladders of a formula with eight to ten parts are each found once, best first" {
   var formula = "{each("s", "1/s", "s + 1/s", "0")}"
   for pole in 1..=4 { formula.add(" + s/(s^2 + {pole})") }
   scale = Scale { ohms: Fraction(600), hertz: Fraction(1000) }
@@ -129,7 +129,7 @@ test "of two ladders with the same rating, the one that takes the high end soone
 
 // Swapping s for 1/s leaves these as they are, or inverts them. So their ladders come in mirror
 // images, which have the same spread.
-test "ties are settled that way all through a longer list" {
+test "ties go to the ladder that takes the high end sooner, all through a long list" {
   reactance = lossless(
     each("s + 1/s + s/(s^2 + 2) + s/(2s^2 + 1)", "s(s^2 + 1/2)(s^2 + 3) / (3s^2 + 1)(1/2 s^2 + 1)")
   )
@@ -172,7 +172,7 @@ fn from_end(end: End, count: Size, starts_in_series: Bool) -> List<Part> {
   })
 }
 
-test "so are those with up to four parts from each end, however they start" {
+test "a filter with up to four parts from each end has each ladder found once, best first" {
   parts =
     from_end(:high, each(1..=4), each(true, false)) + from_end(:low, each(0..=4), each(true, false))
   check_search(loaded(impedance_of(parts, Fraction(2))), Target {
