@@ -1,139 +1,12 @@
-// These tests run the real main on a simulated machine.
+// Runs the real main on a simulated machine. end_to_end/ has a file of such tests for each topic.
 import server/scenarios { CommandResult, run_command }
 import ./circuit { Placement }
 import ./fraction { Fraction }
 import ./helpers { Drawn, Value, impedance_of }
 
-fn with_tool(scene: fn()) { scenarios.run(main, autostart: false, scene) }
+pub fn with_tool(scene: fn()) { scenarios.run(main, autostart: false, scene) }
 
-test "the formula is shown as it was understood" with scenarios {
-  with_tool(() => {
-    expect run_command("'1/2 s + 1/s'").stdout.starts_with("Z(s) = (s^2 + 2) / (2s)\n")
-  })
-}
-
-test "a mistake in the formula is pointed at" with scenarios {
-  with_tool(() => {
-    expect run_command("'s + x'") == CommandResult {
-      exit_code: 2,
-      stderr: "ladder: expected a number, s or (\n  s + x\n      ^\n",
-    }
-
-    expect run_command("").exit_code == 2
-    expect run_command("--help").stdout.contains("usage")
-  })
-}
-
-test "a capacitor that's written as 1 / C s isn't read as a coil" with scenarios {
-  with_tool(() => {
-    expect run_command("'1e-3 s + 1 / 1e-6 s'") == CommandResult {
-      exit_code: 2,
-      stderr: """
-        ladder: this could multiply or divide. Add parentheses, as in (1 / 1e-6)s or 1 / (1e-6 s)
-          1e-3 s + 1 / 1e-6 s
-                            ^
-
-        """,
-    }
-
-    for formula in ["1e-3 s + 1/0.000001 s", "1e-3 s + 1/10^-6 s", "2 s + 1 / 3 s"] {
-      refused = run_command("'{formula}'")
-      expect refused.exit_code == 2 and refused.stdout == ""
-      expect refused.stderr.contains("Add parentheses")
-    }
-  })
-}
-
-test "a coil and a capacitor that are written clearly are read as those" with scenarios {
-  expected = """
-    Z(s) = (s^2 + 1000000000) / (1000s)
-
-    1 ladder of 2 parts.
-
-
-    Ladder 1: from the high end (Cauer I)
-    Z(s) = s/1000 + 1/(s/1000000)
-
-         L1        C2
-        1 mH      1 uF
-    o---UUUU-------+
-                   |
-                  ===
-                   |
-    o--------------+
-
-    Part  Placed  End   Value  Size       Exact, unscaled
-    L1    series  high  1 mH   practical  1/1000 H
-    C2    shunt   high  1 uF   practical  1/1000000 F
-    Every part is practical, and the spread of values is 1x.
-
-    """
-  with_tool(() => {
-    expect run_command("'3/4000 s + 1 / 4000 * s + 1/(1e-6 s)'")
-      == CommandResult { stdout: expected }
-  })
-}
-
-test "an exponent that's too large is pointed at, with the limit" with scenarios {
-  with_tool(() => {
-    expect run_command("'s^1000 / s^999'") == CommandResult {
-      exit_code: 2,
-      stderr: """
-        ladder: this exponent is too large. The limit is 999, with either sign
-          s^1000 / s^999
-            ^
-
-        """,
-    }
-
-    for formula in ["1e999999999 s", "s + 1e-999999999 s", "s^99999999999"] {
-      refused = run_command("'{formula}'")
-      expect refused.exit_code == 2 and refused.stdout == ""
-      expect refused.stderr.contains("this exponent is too large")
-    }
-  })
-}
-
-test "an exponent that's too large makes an option's value a bad one" with scenarios {
-  with_tool(() => {
-    option = each("--hertz", "--ohms")
-    bad_value = run_command("s {option} fifty")
-    for value in ["1e1000", "1E-1000k", "1e999999999"] {
-      expect run_command("s {option} {value}") == bad_value
-    }
-
-    expect run_command("s {option} 1e999G").exit_code == 0
-  })
-}
-
-test "exponents up to the limit are read" with scenarios {
-  expected = """
-    Z(s) = s / 1000
-
-    1 ladder of 1 part.
-
-
-    Ladder 1: from the high end (Cauer I)
-    Z(s) = s/1000
-
-         L1
-        1 mH
-    o---UUUU---+
-               |
-               |
-               |
-    o----------+
-
-    Part  Placed  End   Value  Size       Exact, unscaled
-    L1    series  high  1 mH   practical  1/1000 H
-    Every part is practical, and the spread of values is 1x.
-
-    """
-  with_tool(() => {
-    expect run_command("'1e999 * 1e-999 * s^0999 / 1000s^998'")
-      == CommandResult { stdout: expected }
-  })
-}
+pub const eight_parts = "'s + 1/s + s/(s^2 + 1/2) + s/(s^2 + 2) + 3/4 s/(s^2 + 3)'"
 
 test "a formula that can't be built is explained, with exit code 1" with scenarios {
   with_tool(() => {
@@ -171,8 +44,6 @@ test "a ladder is shown as a continued fraction, a diagram and a list of parts" 
     expect run_command("'0.5e-3 s + 1e6/s'") == CommandResult { stdout: expected }
   })
 }
-
-const eight_parts = "'s + 1/s + s/(s^2 + 1/2) + s/(s^2 + 2) + 3/4 s/(s^2 + 3)'"
 
 test "the options choose which ladders are shown" with scenarios {
   with_tool(() => {
@@ -220,14 +91,6 @@ test "the scale decides which ladder is the most practical" with scenarios {
     expect radio.contains("Ladder 1: from the low end") and radio.contains("x too small")
     audio = run_command("{textbook} --ohms 600 --hertz 100 --top 1").stdout
     expect audio.contains("Ladder 1: from both ends") and audio.contains("x too large")
-  })
-}
-
-test "a scale that would make a part negative or zero is refused" with scenarios {
-  with_tool(() => {
-    refused = run_command("s {each("--ohms", "--hertz")}={each("0", "-50", "fifty")}")
-    expect refused.exit_code == 2 and refused.stdout == ""
-    expect refused.stderr.contains("has to be a number above zero")
   })
 }
 
@@ -454,15 +317,6 @@ test "a refusal for resistance points to --load" with scenarios {
   })
 }
 
-test "--load is checked as --ohms is" with scenarios {
-  with_tool(() => {
-    refused = run_command("'s + 1' {each("--load 0", "--load=-50", "--load x", "--load 1e1000")}")
-    expect refused.exit_code == 2 and refused.stdout == ""
-    expect refused.stderr.contains("--load has to be a number above zero")
-    expect run_command("'s/1000 + 1200' --load 1.2k").stdout.contains("Every part is practical")
-  })
-}
-
 test "with no resistance, --load only adds a line that says there's no load" with scenarios {
   with_tool(() => {
     formula = each("'s/1000 + 1/(1e-6 s)'", eight_parts, "0", "'s^3 + s'", "'s - 1/s'")
@@ -642,35 +496,6 @@ test "an admittance of zero is an open circuit, with no load" with scenarios {
   })
 }
 
-test "the wrong label is a mistake, which names --admittance" with scenarios {
-  with_tool(() => {
-    expect run_command("'Z = s + 1/s' --admittance") == CommandResult {
-      exit_code: 2,
-      stderr: "ladder: Z is an impedance. To enter one, leave out --admittance\n  Z = s + 1/s\n  ^\n",
-    }
-
-    expect run_command("'Y(s) = s + 1/s'") == CommandResult {
-      exit_code: 2,
-      stderr: "ladder: Y is an admittance. To enter one, add --admittance\n  Y(s) = s + 1/s\n  ^\n",
-    }
-  })
-}
-
-test "a mistake in an admittance is pointed out in the text that was typed" with scenarios {
-  with_tool(() => {
-    formula = each("'s + x'", "'s + 1/2s'", "'1 / (s - s)'", "s^1000", "'s) + (s'")
-    expect run_command("{formula} --admittance") == run_command(formula)
-    expect run_command("'Y = s + x' --admittance").stderr.ends_with("  Y = s + x\n          ^\n")
-  })
-}
-
-test "--admittance takes no value, and is in --help" with scenarios {
-  with_tool(() => {
-    expect run_command("s --admittance=yes").exit_code == 2
-    expect run_command("--help").stdout.contains("--admittance  read the formula as an admittance")
-  })
-}
-
 test "after its first line, an admittance gets what one over it gets" with scenarios {
   formula = each(
     eight_parts.trim_chars("'"),
@@ -791,66 +616,6 @@ test "a refusal doesn't mention traps if it has another fault, or a suggestion" 
   with_tool(() => {
     output = run_command(command).stdout
     expect output.contains(reason) and not output.contains("trap")
-  })
-}
-
-fn unknown_option(name: Str) -> CommandResult {
-  CommandResult { exit_code: 2, stderr: "ladder: unknown option {name} (see --help)\n" }
-}
-
-test "a mistyped option is named, even with no formula" with scenarios {
-  with_tool(() => {
-    expect run_command("'s + 1/s' --admitance") == unknown_option("--admitance")
-    expect run_command("--hz=7M '-s + 2s'") == unknown_option("--hz=7M")
-    expect run_command("--admitance") == unknown_option("--admitance")
-  })
-}
-
-// Pieces of a command line, and the unknown option in each.
-table Piece    | typed: Str    | unknown: Str? = none {
-  formula      | "'s + 1/s'"
-  minus        | "'-s + 2s'"
-  two_minuses  | "--2s"
-  flag         | "--steps"
-  valued_flag  | "--all=yes"
-  valued       | "--ohms 50"
-  joined       | "--ends=high"
-  bad_value    | "--top many"
-  dashed_value | "--hertz --kilo"
-  joined_dash  | "--load=--fifty"
-  lone_dashes  | "--"
-  misspelled   | "--admitance" | "--admitance"
-  shortened    | "--ohm 50"    | "--ohm"
-  lengthened   | "--loads=50"  | "--loads=50"
-  capital      | "--All"       | "--All"
-  accented     | "--étapes"    | "--étapes"
-  one_letter   | "--s"         | "--s"
-}
-
-test "the first unknown option before a lone -- is named, and nothing else is called one" (
-  pieces: List<Piece>,
-) with scenarios {
-  options_end = pieces.find(:lone_dashes) else pieces.size
-  unknown = pieces[..options_end].filter_map(piece => piece.unknown)
-  with_tool(() => {
-    outcome = run_command(pieces.map(piece => piece.typed).join(" "))
-    match unknown.first() {
-      some(name) => expect outcome == unknown_option(name)
-      none => expect not outcome.stderr.contains("unknown option")
-    }
-  })
-}
-
-test "--help outranks an unknown option, and a formula may begin with a minus" with scenarios {
-  with_tool(() => {
-    help = run_command("--help")
-    expect help.exit_code == 0
-    for command in ["--help --admitance", "s --admitance --help", "--admitance -h"] {
-      expect run_command(command) == help
-    }
-
-    expect run_command("'-s + 2s'") == run_command("s")
-    expect run_command("-- '-s + 2s'") == run_command("s")
   })
 }
 
