@@ -1,5 +1,5 @@
 import ./circuit { Kind }
-import ./helpers { Drawn, Value, impedance_of }
+import ./helpers { DrawnCircuit, Value, impedance_of }
 import ./parser
 
 fn part(kind: Kind, placement: Placement, top: Int, bottom: Int = 1) -> Part {
@@ -27,12 +27,11 @@ test "the decimal spelling keeps a value of 1" {
 }
 
 test "any ladder's exact continued fraction is read back as its impedance or its admittance" (
-  first: Drawn,
-  others: List<Drawn>,
+  drawn: DrawnCircuit,
   ohms: Value?,
   quantity: Quantity,
 ) {
-  parts = ([first] + others.first_items(7)).map(each => each.part())
+  parts = drawn.parts(most: 8)
   load = ohms.map(each => Fraction(each))
   expect quantity.to_impedance(parser.parse(written(parts, load, quantity, :exact)))
     == parser.parse(impedance_of(parts, load))

@@ -1,5 +1,5 @@
 import ./fraction { Fraction }
-import ./helpers { Drawn, Value, impedance_of, in_short }
+import ./helpers { DrawnCircuit, Value, impedance_of, in_short }
 import ./parser
 
 fn parts_of(formula: Str, ends: Ends = :both) -> Text {
@@ -44,12 +44,11 @@ test "a resonant trap is refused, and so is a second resistor" {
 }
 
 test "any ladder of coils and capacitors with a load is accepted" (
-  first: Drawn,
-  others: List<Drawn>,
+  drawn: DrawnCircuit,
   top: Value,
   bottom: Value,
 ) {
-  parts = ([first] + others.first_items(11)).map(each => each.part())
+  parts = drawn.parts(most: 12)
   formula = parser.parse(impedance_of(parts, Fraction(top, bottom)))
   expect reactance.has_resistance(formula)
   expect Filter(formula, :both).parts.size <= parts.size

@@ -16,6 +16,15 @@ pub fn Drawn.part(self) -> Part {
   Part { kind: @kind, placement: @placement, value: Fraction(@top, @bottom) }
 }
 
+pub fn parts_from(drawn: [Drawn], most: Size) -> List<Part> {
+  drawn.first_items(most).map(each => each.part())
+}
+
+// Any circuit of one part or more, and not only one that the search would give.
+pub data DrawnCircuit { first: Drawn, others: List<Drawn> }
+
+pub fn DrawnCircuit.parts(self, most: Size) -> List<Part> { parts_from([@first] + @others, most) }
+
 // The model: writes a circuit's impedance from the far end back, by the laws of circuits.
 pub fn impedance_of(parts: [Part], load: Fraction? = none) -> Text {
   var behind = load.map(ohms => "({ohms})")

@@ -1,4 +1,4 @@
-import ./helpers { Drawn, Value, impedance_of }
+import ./helpers { Drawn, Value, impedance_of, parts_from }
 import ./parser
 
 fn is_far(mine: Str, other: Str) -> Bool { strays(parser.parse(mine), parser.parse(other)) }
@@ -35,13 +35,13 @@ table Peak     | height: Str    | is_over: Bool {
 }
 
 test "a peak counts just if it's over 25%, however narrow it is and wherever it lies" (
-  parts: List<Drawn>,
+  drawn: List<Drawn>,
   peak: Peak,
   center_squared: Value,
   decade: Decade,
   narrowness: Narrowness,
 ) {
-  mine = impedance_of(parts.first_items(4).map(each => each.part()), Fraction(1))
+  mine = impedance_of(parts_from(drawn, most: 4), Fraction(1))
 
   // A tuned circuit's response, which is 1 at its center and smaller everywhere else.
   tuned = "1 / (1 + 1e{narrowness} (s/(1e{decade}) + {center_squared}e{decade}/s))"

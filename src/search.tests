@@ -1,4 +1,4 @@
-import ./helpers { Drawn, Value, impedance_of, in_short }
+import ./helpers { DrawnCircuit, Value, impedance_of, in_short }
 import ./parser
 import ./reactance
 import ./scale { Scale }
@@ -24,12 +24,6 @@ test "a textbook's formula has its two Cauer ladders, and one that uses both end
   expect listed(formula) == [high, "series L 1, series C 4/9, shunt L 15/16, series C 4/15", low]
   expect listed(formula, :high) == [high]
   expect listed(formula, :low) == [low]
-}
-
-// Any circuit of coils and capacitors, and not only one that the search would give.
-fn reactance_of(first: Drawn, others: [Drawn]) -> Buildable {
-  parts = ([first] + others.first_items(8)).map(each => each.part())
-  lossless(impedance_of(parts))
 }
 
 // The same for two ladders just when they're one circuit: the order of neighbors with one placement
@@ -103,12 +97,11 @@ fn check_search(buildable: Buildable, target: Target) {
 }
 
 test "any real circuit is accepted, and its ladders are each found once, best first" (
-  first: Drawn,
-  others: List<Drawn>,
+  drawn: DrawnCircuit,
   is_scaled: Bool,
 ) {
   scale = if is_scaled { Scale { ohms: Fraction(50), hertz: Fraction(4000) } } else { Scale {} }
-  check_search(reactance_of(first, others), Target { scale })
+  check_search(lossless(impedance_of(drawn.parts(most: 9))), Target { scale })
 }
 
 test "the ladders of a formula with eight to ten parts are each found once, best first" {
@@ -150,12 +143,11 @@ test "a band-pass filter's ladders have different loads, and the one that's want
 }
 
 test "any filter's ladders are each found once, best first" (
-  first: Drawn,
-  others: List<Drawn>,
+  drawn: DrawnCircuit,
   load: Value,
   wanted: Value,
 ) {
-  parts = ([first] + others.first_items(7)).map(each => each.part())
+  parts = drawn.parts(most: 8)
   filter = loaded(impedance_of(parts, Fraction(load)))
   check_search(filter, Target { ..radio, to_drive: Fraction(50 * wanted) })
 }

@@ -1,5 +1,5 @@
 import big
-import ./helpers { Drawn, Value, impedance_of }
+import ./helpers { DrawnCircuit, Value, impedance_of }
 import ./polynomial { Polynomial }
 
 fn suggested(formula: Str, ends: Ends = :both, quantity: Quantity = :impedance) -> Text? {
@@ -79,11 +79,10 @@ fn with_five_digits(polynomial: Polynomial) -> Text {
 }
 
 test "any ladder of up to seven parts is found again from five-digit coefficients" (
-  first: Drawn,
-  others: List<Drawn>,
+  drawn: DrawnCircuit,
   load: Value,
 ) {
-  parts = ([first] + others.first_items(6)).map(each => each.part())
+  parts = drawn.parts(most: 7)
   exact = parser.parse(impedance_of(parts, Fraction(load)))
   rounded = "({with_five_digits(exact.top)}) / ({with_five_digits(exact.bottom)})"
   if built_formula(rounded, :impedance, :both) is none {

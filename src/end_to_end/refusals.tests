@@ -2,7 +2,7 @@
 import server/scenarios { CommandResult, run_command }
 import ../circuit { Placement }
 import ../fraction { Fraction }
-import ../helpers { Drawn, Value, impedance_of }
+import ../helpers { Drawn, Value, impedance_of, parts_from }
 import ../main { with_tool }
 import ../quantity { Quantity }
 
@@ -207,7 +207,7 @@ test "no sound filter with a trap is left with a bare refusal" (
   behind: List<Drawn>,
   quantity: Quantity,
 ) with scenarios {
-  rest = impedance_of(behind.first_items(4).map(each => each.part()), Fraction(1))
+  rest = impedance_of(parts_from(behind, most: 4), Fraction(1))
   trap = "s/(s^2 + {resonance})"
   trapped = if placement == :series { "({trap} + {rest})" } else { "(1/({trap} + 1/{rest}))" }
   first = impedance_of([front.part()])
