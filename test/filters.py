@@ -3,22 +3,15 @@
 fractions: the suggestions for rounded coefficients, and the ladders with their loads."""
 import itertools
 import math
-import os
 import re
-import subprocess
 from fractions import Fraction
 
-ROW = re.compile(r"^([LCR])\d+ +(series|shunt|load) .*  (\S.*?)  +(\S+) (?:H|F|ohm)$", re.MULTILINE)
-PRACTICAL = dict(L=("100e-9", "100e-3"), C=("10e-12", "10e-6"))
+from program import misfit, printed_ladders, rating, read_rows, run
+
 RESPONSE_WARNING = (
     "ladder: at some frequencies this suggestion is over 25% from your formula. "
     "Check its response before you build it.\n"
 )
-
-
-def run(formula, *options, timeout=None):
-    command = [os.environ["PROGRAM"], formula, *options]
-    return subprocess.run(command, capture_output=True, text=True, timeout=timeout)
 
 
 def folded(parts, load):
@@ -48,12 +41,10 @@ def written(sides, number=str):
 
 
 def read_ladder(text):
-    """Returns the parts, the load, and what the column Size says of the load."""
-    *rows, (letter, placement, size, load) = ROW.findall(text)
-    assert (letter, placement) == ("R", "load"), text
-    parts = [(letter, placement, Fraction(value)) for letter, placement, _, value in rows]
-    assert Fraction(load) > 0 and all(value > 0 for _, _, value in parts), text
-    return parts, Fraction(load), size
+    """Returns the parts and the load, as `folded` takes them."""
+    *parts, load = read_rows(text)
+    assert load.letter == "R", text
+    return [(part.letter, part.placement, part.value) for part in parts], load.value
 
 
 def butterworth(order):
@@ -102,7 +93,7 @@ def check_suggestion(parts, load, factor=1, label="Z"):
     built = run(line, *options, "--top=1")
     assert built.returncode == 0, line
 
-    mine, theirs = normalized(*sides), normalized(*folded(*read_ladder(built.stdout)[:2])[::way])
+    mine, theirs = normalized(*sides), normalized(*folded(*read_ladder(built.stdout))[::way])
     assert [[c != 0 for c in side] for side in mine] == [[c != 0 for c in side] for side in theirs]
     percent = 100 * max(abs(b / a - 1) for a, b in zip(sum(mine, []), sum(theirs, [])) if a)
     last_digit = Fraction(1, 100)
@@ -136,7 +127,7 @@ def check_warning(family, order, band, digits, label):
         return None
 
     built = run(refused.stdout.splitlines()[-1], *options, "--top=1")
-    theirs = folded(*read_ladder(built.stdout)[:2])[::way]
+    theirs = folded(*read_ladder(built.stdout))[::way]
 
     sweep = (1 + Fraction(str(band)) * Fraction(step, 200) for step in range(-200, 201))
     strays = any(abs(at_frequency(theirs, w) / at_frequency(mine, w) - 1) > 0.25 for w in sweep)
@@ -148,31 +139,25 @@ def check_ladders(parts, load, count):
     """Every ladder folds back exactly, its load is rated against 75 ohms, and the best are first."""
     formula = folded(parts, load)
     options = [written(formula), "--load=75", "--ohms=50", "--hertz=7.1M"]
-    printed = run(*options, "--all").stdout.split("\nLadder ")[1:]
+    target = dict(to_drive=75, ohms=50, hertz=7_100_000)
+    printed = printed_ladders(*options, "--all")
     order, seen = [], set()
     for text in printed:
-        found, found_load, size = read_ladder(text)
+        found, found_load = read_ladder(text)
         assert folded(found, found_load) == formula, text
         seen.add(tuple(frozenset(same) for _, same in itertools.groupby(found, lambda p: p[1])))
 
-        real = 50 * found_load
-        excess, way = max((Fraction("71.25") / real, "small"), (real / Fraction("78.75"), "large"))
-        assert size == "practical" if excess <= 1 else size.endswith(f"too {way}"), text
-        excess, spread = max(excess, 1), 1
-        for letter, factor in [("L", 50), ("C", Fraction(1, 50))]:
-            scale = factor / (Fraction(math.tau) * 7_100_000)
-            values = [value * scale for own, _, value in found if own == letter]
-            smallest, largest = map(Fraction, PRACTICAL[letter])
-            excess = max(excess, smallest / min(values), max(values) / largest)
-            spread *= max(values) / min(values)
-        order.append((excess, spread))
+        rows = read_rows(text)
+        times, way = misfit(rows[-1], **target)
+        assert rows[-1].size == "practical" if times <= 1 else rows[-1].size.endswith(f"too {way}"), text
+        order.append(rating(rows, **target))
     assert len(printed) == len(seen) == count and order == sorted(order)
 
-    best = run(*options).stdout.split("\nLadder ")[1:]
+    best = printed_ladders(*options)
     assert [text.strip() for text in best] == [text.strip() for text in printed[:10]]
 
-    turned = run(written(formula[::-1]), *options[1:], "--all", "--admittance")
-    assert turned.stdout.split("\nLadder ")[1:] == printed
+    turned = printed_ladders(written(formula[::-1]), *options[1:], "--all", "--admittance")
+    assert turned == printed
 
 
 def exact_band_pass(order):

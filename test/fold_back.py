@@ -1,18 +1,12 @@
 #!/usr/bin/env python3
 """Reads the printed ladders back and checks them with Python's own fractions, so that nothing of
 the program's is trusted between the typed formula and what's printed."""
-import math
-import os
 import re
-import subprocess
-from collections import namedtuple
 from fractions import Fraction
 
+from program import misfit, printed_ladders, rating, read_rows, scaled
+
 PREFIXES = dict(f=1e-15, p=1e-12, n=1e-9, u=1e-6, m=1e-3, k=1e3, M=1e6, G=1e9)
-PRACTICAL = dict(L=("100e-9", "100e-3"), C=("10e-12", "10e-6"))
-ROW = re.compile(
-    r"^([LC])(\d+) +(series|shunt) +(high|low) +(\S+ \w?[HF]) +(\S.*?) +(\S+) [HF]$", re.MULTILINE
-)
 VERDICT = re.compile(
     r"^(?:Every part is practical|The worst part is (\S+) out of range), "
     r"and the spread of values is (\S+)\.$",
@@ -25,9 +19,6 @@ STEP = re.compile(
     r"    remainder  (.*)$",
     re.MULTILINE,
 )
-
-# `value` is exact and unscaled. `shown` and `size` are the text in the columns Value and Size.
-Part = namedtuple("Part", "letter placement end value shown size")
 
 
 def folded(parts, s):
@@ -61,15 +52,6 @@ def is_excess(written, exact):
     return is_rounded(written, exact)
 
 
-def read_parts(ladder):
-    parts = []
-    for letter, number, placement, end, shown, size, exact in ROW.findall(ladder):
-        assert int(number) == len(parts) + 1 and Fraction(exact) > 0, ladder
-        assert (end == "high") == ((letter, placement) in [("L", "series"), ("C", "shunt")]), ladder
-        parts.append(Part(letter, placement, end, Fraction(exact), shown, size))
-    return parts
-
-
 def check_diagram(ladder, parts):
     """Reads each part's kind and placement from the symbols in the column under its name."""
     drawn = []
@@ -97,23 +79,16 @@ def check_diagram(ladder, parts):
 
 def checked_rating(ladder, parts, ohms, hertz):
     """Returns the excess and the spread, as README.md defines them, and checks the printed ones."""
-    excess, spread = 1, 1
     for part in parts:
-        ohms_factor = ohms if part.letter == "L" else Fraction(1, ohms)
-        scaled = part.value * ohms_factor / (Fraction(math.tau) * hertz)
-        assert is_rounded(part.shown, scaled), ladder
-        smallest, largest = map(Fraction, PRACTICAL[part.letter])
-        times, way = max((smallest / scaled, "small"), (scaled / largest, "large"))
+        assert is_rounded(part.shown, scaled(part, ohms, hertz)), ladder
+        times, way = misfit(part, ohms, hertz)
         if times > 1:
             written, _, words = part.size.partition(" ")
             assert is_excess(written, times) and words == f"too {way}", ladder
         else:
             assert part.size == "practical", ladder
-        excess = max(excess, times)
-    for letter in "LC":
-        values = [part.value for part in parts if part.letter == letter]
-        spread *= max(values) / min(values)
 
+    excess, spread = rating(parts, ohms, hertz)
     printed_excess, printed_spread = VERDICT.search(ladder).groups()
     assert printed_excess is None if excess == 1 else is_excess(printed_excess, excess), ladder
     assert is_rounded(printed_spread, spread), ladder
@@ -142,18 +117,17 @@ def tanks_of(part_count):
     return [(Fraction(k, 3), Fraction(k * k, 7)) for k in range(1, (part_count + 1) // 2)]
 
 
-def run(part_count, options, ohms=50, hertz=7_100_000):
+def ladders_for(part_count, options, ohms=50, hertz=7_100_000):
     """Returns the text of each ladder, for a formula that has this many parts."""
     formula = "s" if part_count % 2 else "s + 1/s"
     formula += "".join(f" + {weight} s/(s^2 + {pole})" for weight, pole in tanks_of(part_count))
-    command = [os.environ["PROGRAM"], formula, f"--ohms={ohms}", f"--hertz={hertz}", *options]
-    output = subprocess.run(command, check=True, capture_output=True, text=True).stdout
-    return [ladder.strip() for ladder in output.split("\nLadder ")[1:]]
+    printed = printed_ladders(formula, f"--ohms={ohms}", f"--hertz={hertz}", *options)
+    return [ladder.strip() for ladder in printed]
 
 
 def check(part_count, options, ladder_count, ohms=50, hertz=7_100_000):
-    printed = run(part_count, options, ohms, hertz)
-    ladders = [read_parts(ladder) for ladder in printed]
+    printed = ladders_for(part_count, options, ohms, hertz)
+    ladders = [read_rows(ladder) for ladder in printed]
     assert len(ladders) == len(set(map(tuple, ladders))) == ladder_count
 
     # Two ratios of degree n that agree at 2n + 1 points are the same.
@@ -187,5 +161,5 @@ check(12, ["--admittance", "--all", "--steps"], 243)
 check(100, ["--admittance", "--ends", "high"], 1)
 
 # A search that skips most of the ladders finds the same best ones as one that skips none.
-everything = run(16, ["--all"])
-assert len(everything) == 3**7 and run(16, ["--top", "50"]) == everything[:50]
+everything = ladders_for(16, ["--all"])
+assert len(everything) == 3**7 and ladders_for(16, ["--top", "50"]) == everything[:50]
