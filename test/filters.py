@@ -1,6 +1,7 @@
 #!/usr/bin/env python3
 """Runs handbook filters through the built program, and checks what it prints with Python's own
-fractions: the suggestions for rounded coefficients, and the ladders with their loads."""
+fractions: the suggestions for rounded coefficients, the warning about a suggestion's response and
+how soon it comes, the ladders with their loads, and the warning of a long search."""
 import itertools
 import math
 import re
@@ -149,7 +150,8 @@ def check_ladders(parts, load, count):
 
         rows = read_rows(text)
         times, way = misfit(rows[-1], **target)
-        assert rows[-1].size == "practical" if times <= 1 else rows[-1].size.endswith(f"too {way}"), text
+        size = rows[-1].size
+        assert size == "practical" if times <= 1 else size.endswith(f"too {way}"), text
         order.append(rating(rows, **target))
     assert len(printed) == len(seen) == count and order == sorted(order)
 
@@ -165,49 +167,66 @@ def exact_band_pass(order):
     return [(letter, placement, Fraction(f"{value:.2}")) for letter, placement, value in parts]
 
 
-shapes = [(order, band) for order in range(1, 8) for band in ("low", "high")]
-shapes += [(order, band) for order in (1, 2, 3) for band in (0.1, 0.11, 0.15, 0.3, 1, 4)]
-refusals = sum(
-    check_suggestion(*handbook_filter(family, order, band, first, ohms, center), factor, label)
-    for family in (butterworth, chebyshev)
-    for order, band in shapes
-    for first in ("series", "shunt")
-    for ohms, center, factor in [(1, 1, 1), (1, 1, 1.9), (600, 0.7, 3), (50, math.tau * 7.1e6, 1)]
-    for label in "ZY"
-)
-assert refusals > 600, refusals
+def check_promised_suggestions():
+    """README.md says that a suggestion is found for each of these."""
+    shapes = [(order, band) for order in range(1, 8) for band in ("low", "high")]
+    shapes += [(order, band) for order in (1, 2, 3) for band in (0.1, 0.11, 0.15, 0.3, 1, 4)]
+    refusals = sum(
+        check_suggestion(*handbook_filter(family, order, band, first, ohms, center), factor, label)
+        for family in (butterworth, chebyshev)
+        for order, band in shapes
+        for first in ("series", "shunt")
+        for ohms, center, factor in [(1, 1, 1), (1, 1, 1.9), (600, 0.7, 3), (50, math.tau * 7.1e6, 1)]
+        for label in "ZY"
+    )
+    assert refusals > 600, refusals
 
-# These have the most parts that a suggestion is looked for with.
-for label in "ZY":
-    assert check_suggestion(*handbook_filter(chebyshev, 20, "low", "shunt"), label=label)
-    assert check_suggestion(*handbook_filter(butterworth, 10, 1, "series"), label=label)
 
-warned = [
-    check_warning(family, order, band, digits, label)
-    for family in (butterworth, chebyshev)
-    for order in (2, 3, 4, 5)
-    for band in (0.005, 0.02, 0.05, 0.1, 0.3)
-    for digits in (5, 10, 16)
-    for label in "ZY"
-]
-assert warned.count(True) > 30 and warned.count(False) > 30, warned
+def check_longest_suggestions():
+    """These have the most parts that a suggestion is looked for with."""
+    for label in "ZY":
+        assert check_suggestion(*handbook_filter(chebyshev, 20, "low", "shunt"), label=label)
+        assert check_suggestion(*handbook_filter(butterworth, 10, 1, "series"), label=label)
 
-# The comparison is prompt with the most parts, even if coefficients have thousands of digits.
-rounded = written(folded(*handbook_filter(butterworth, 10, 1, "series")), "{:.4e}".format)
-scaled = run(rounded.replace("s", "(1e-300 s)"), "--load=1", timeout=20)
-assert "Rounding may be" in scaled.stdout and scaled.stderr == run(rounded, "--load=1").stderr
 
+def check_response_warnings():
+    """Enough of these stray, and enough don't, to try the warning both ways."""
+    warned = [
+        check_warning(family, order, band, digits, label)
+        for family in (butterworth, chebyshev)
+        for order in (2, 3, 4, 5)
+        for band in (0.005, 0.02, 0.05, 0.1, 0.3)
+        for digits in (5, 10, 16)
+        for label in "ZY"
+    ]
+    assert warned.count(True) > 30 and warned.count(False) > 30, warned
+
+
+def check_comparison_is_prompt():
+    """The comparison is prompt with the most parts, even if coefficients have thousands of digits."""
+    rounded = written(folded(*handbook_filter(butterworth, 10, 1, "series")), "{:.4e}".format)
+    scaled = run(rounded.replace("s", "(1e-300 s)"), "--load=1", timeout=20)
+    assert "Rounding may be" in scaled.stdout and scaled.stderr == run(rounded, "--load=1").stderr
+
+
+def check_long_search_warning():
+    """The warning of a long search doesn't recommend one end, which would be refused."""
+    long = run(written(folded(exact_band_pass(11), Fraction(1))), "--load=1", "--top=1")
+    warning = "ladder: ranking 25653 ladders may take very long and use gigabytes of memory.\n"
+    assert long.stderr == warning, long.stderr
+    assert "1 of 25653 ladders of 22 parts and a load." in long.stdout
+
+    # It's given even if the search turns out to be short, as it is when every part is practical.
+    pairs = ["s/1000 + 1/(s/1000000)", "s/1000000 + 1/(s/1000)"] * 6
+    short = run(" + 1/(".join(pairs[:11]) + " + 50" + ")" * 10, "--load=50", "--top=1")
+    assert short.stderr == warning and short.returncode == 0, short.stderr
+    assert short.stdout.endswith("Every part is practical, and the spread of values is 1x.\n")
+
+
+check_promised_suggestions()
+check_longest_suggestions()
+check_response_warnings()
+check_comparison_is_prompt()
 check_ladders(exact_band_pass(3), Fraction(3, 2), 7)
 check_ladders(exact_band_pass(6), Fraction(1), 141)
-
-# The warning of a long search doesn't recommend one end, which would be refused.
-long = run(written(folded(exact_band_pass(11), Fraction(1))), "--load=1", "--top=1")
-warning = "ladder: ranking 25653 ladders may take very long and use gigabytes of memory.\n"
-assert long.stderr == warning, long.stderr
-assert "1 of 25653 ladders of 22 parts and a load." in long.stdout
-
-# It's given even if the search turns out to be short, as it is when every part is practical.
-pairs = ["s/1000 + 1/(s/1000000)", "s/1000000 + 1/(s/1000)"] * 6
-short = run(" + 1/(".join(pairs[:11]) + " + 50" + ")" * 10, "--load=50", "--top=1")
-assert short.stderr == warning and short.returncode == 0, short.stderr
-assert short.stdout.endswith("Every part is practical, and the spread of values is 1x.\n")
+check_long_search_warning()

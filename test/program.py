@@ -1,5 +1,5 @@
 """What the Python scripts share: running the built program, reading its lists of parts, and rating
-them as README.md says. The arithmetic is Python's own, so that nothing of the program's is trusted."""
+them as README.md says. The arithmetic is Python's own, and none of the program's is trusted."""
 import math
 import os
 import re
@@ -9,7 +9,8 @@ from fractions import Fraction
 
 PRACTICAL = dict(L=("100e-9", "100e-3"), C=("10e-12", "10e-6"))
 ROW = re.compile(
-    r"^([LCR])(\d+) +(series|shunt|load) +(high|low|-) +(\S+ \w?(?:H|F|ohm)) +(\S.*?) +(\S+) (?:H|F|ohm)$",
+    r"^([LCR])(\d+) +(series|shunt|load) +(high|low|-) +(\S+ \w?(?:H|F|ohm)) +"
+    r"(\S.*?) +(\S+) (?:H|F|ohm)$",
     re.MULTILINE,
 )
 ENDS = {
@@ -50,7 +51,8 @@ def scaled(row, ohms, hertz):
     """The real henries, farads or ohms."""
     if row.letter == "R":
         return row.value * ohms
-    return row.value * (ohms if row.letter == "L" else Fraction(1, ohms)) / (Fraction(math.tau) * hertz)
+    level = ohms if row.letter == "L" else Fraction(1, ohms)
+    return row.value * level / (Fraction(math.tau) * hertz)
 
 
 def misfit(row, ohms, hertz, to_drive=None):
