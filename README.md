@@ -1,10 +1,17 @@
 # ladder
 
-Expands an impedance formula as a continued fraction, and prints the ladders of coils and capacitors
-that make it, the most practical first. Every step takes the whole pole at the high or the low end. If
-there are no ladders, it shows the test or the division that failed.
+`ladder` turns an impedance formula into circuits of coils and capacitors. It's for someone who designs
+passive filters from their impedance, and wants to know which parts to wind or buy.
 
-Build it with `stet release -o out/ladder`, and then:
+You type the impedance as a ratio of polynomials in s. The program expands it as a continued fraction,
+in exact arithmetic. Each division peels off one coil or capacitor, by taking the whole pole at the high
+or the low end of the frequencies. Different choices of ends give different ladders with the same
+impedance, so the program draws them with the most practical first. If there's no ladder, it shows the
+test or the division that failed.
+
+## Running it
+Build the program with `stet release -o out/ladder`. This command then finds the best ladder for a
+formula that was designed for 1 ohm and 1 rad/s, and scales it to 50 ohms and 7.1 MHz:
 
     $ out/ladder '(s^4 + 5/2 s^2 + 1/2) / (s^3 + 3/2 s)' --ohms 50 --hertz 7.1M --top 1
     Z(s) = (2s^4 + 5s^2 + 1) / (2s^3 + 3s)
@@ -31,8 +38,9 @@ Build it with `stet release -o out/ladder`, and then:
     C4    shunt   high  896.6 pF  practical  2 F
     Every part is practical, and the spread of values is 2x.
 
-A coil is drawn as `UUUU` or a column of `)`, and a capacitor as `||` or `===`. For a formula that
-can't be built, try `out/ladder '(s^2 + 1)(s^2 + 2) / s(s^2 + 4)'`.
+The first line shows the formula as it was read. In the diagram, the terminals are on the left, a coil
+is `UUUU` or a column of `)`, and a capacitor is `||` or `===`. To see a refusal, try
+`out/ladder '(s^2 + 1)(s^2 + 2) / s(s^2 + 4)'`, which would need a negative capacitor.
 
 | Option | What it does |
 |-|-|
@@ -44,14 +52,14 @@ can't be built, try `out/ladder '(s^2 + 1)(s^2 + 2) / s(s^2 + 4)'`.
 | `--ends high`, `--ends low` | Peels from one end only, which gives Cauer's first or second form |
 | `--steps` | Shows each division, with its quotient and remainder |
 
-It exits with 0 if there's a ladder, 1 if there's none, and 2 for a mistake in the formula or an
+The program exits with 0 if there's a ladder, 1 if there's none, and 2 for a mistake in the formula or an
 option. An argument that begins with `--` and a letter, and is neither an option nor an option's value,
 is refused as an unknown option, unless it follows a lone `--`. If there are several, the first is
 named.
 
-## Formulas
+## Writing a formula
 Put the formula in quotes. It can use `s`, `+ - * /`, whole powers with `^`, parentheses, and numbers
-such as `3`, `0.25` and `4.7e-6`, which are all exact. The first line of output shows what was read.
+such as `3`, `0.25` and `4.7e-6`, which are all exact.
 
 Write a fractional coefficient as `3/4 s`, `(3/4)s` or `3s/4`, and put the s below as `3/(4s)`. An `s`
 or a `(` can only follow a number over a number that's written as in `3/4 s`: both numbers are digits
@@ -67,6 +75,24 @@ An exponent after `^`, `e` or `E` may be 999 at most, with either sign, and so m
 what's written is limited: `s^999 * s^999` is read, though its first line of output can't be entered
 again, and powers of powers, such as `((s + 1)^999)^999`, may still take too long or run out of memory.
 
+## Ranking
+Coils from 100 nH to 100 mH are practical, and so are capacitors from 10 pF to 10 uF. The best ladder
+is the one whose worst part is least out of range after scaling. A tie goes to the smaller *spread*,
+which is the largest coil over the smallest, times the same for the capacitors. If that ties too,
+the ladder that takes the high end sooner comes first. A scaled load is practical from 0.95 to 1.05
+times `--load`. It can be the worst part, but doesn't count in the spread.
+
+Ranking usually takes a moment, but the number of ladders triples with every two parts, and long
+coefficients slow every step. With 16-digit coefficients it can take two seconds for 16 parts, half a
+minute for 20, and several minutes for 24. At 30 it can be too long to wait for, and use gigabytes.
+`--ends high` and `--ends low` take a few seconds for 50 such parts, or for 100 with 4-digit
+coefficients. With 100 parts and 16 digits they can take minutes.
+
+A band-pass filter's load is only known once its ladder is finished, so if no load is practical, every
+ladder may have to be worked out. With five-digit parts that takes under a second for 20 of them, and
+up to about 30 seconds and a gigabyte for 26. One end alone can't build it, so there's no quick way.
+With more than 10,000 ladders to rank, you're first warned of the time and memory that it may take.
+
 ## Filters that end in a load
 A filter that drives a resistor is refused unless you give `--load`:
 
@@ -80,16 +106,18 @@ A filter that drives a resistor is refused unless you give `--load`:
                    |                   |
     o--------------+-------------------+
 
-Each step takes a whole pole, at an end where what's left goes like s or 1/s, until a number above
-zero is left. That's the load. The formula decides it, `--ohms` scales it and `--hertz` doesn't. The R
-that you give is written as for `--ohms`, and only counts in the ranking.
+Parts are peeled off at an end where what's left goes like s or 1/s, until a number above zero is left.
+That number is the ladder's load. The formula decides it, `--ohms` scales it and `--hertz` doesn't. The
+R that you give is the resistance that you want to drive. It's written as for `--ohms`, and only counts
+in the ranking.
 
 Low-pass, high-pass and band-pass filters all work. A low-pass filter has one ladder, from the high
 end, and a high-pass filter has one from the low end. A band-pass filter needs both ends, and its
 ladders can have very different loads.
 
-Resonant traps aren't tried, so even a sound elliptic or band-stop filter is refused. A refusal says so
-if what's left goes like s or 1/s at neither end, and no formula is suggested.
+A refusal shows the steps that worked, which take the high end whenever it's allowed and has a pole.
+Resonant traps aren't tried, so even a sound elliptic or band-stop filter is refused. The refusal says
+so just when what's left goes like s or 1/s at neither end, and no formula is suggested.
 
 ### Rounded coefficients
 Most formulas from tables don't divide out exactly. They're refused, and never rounded for you, but a
@@ -157,98 +185,63 @@ percentage is measured from your admittance. It's the circuit that's suggested f
 formula, unless that's over 0.1% from your admittance. Then it's fitted again, and left out if it's
 still too far.
 
-## Ranking
-Coils from 100 nH to 100 mH are practical, and so are capacitors from 10 pF to 10 uF. The best ladder
-is the one whose worst part is least out of range after scaling. A tie goes to the smaller *spread*,
-which is the largest coil over the smallest, times the same for the capacitors. A scaled load is
-practical from 0.95 to 1.05 times `--load`. It can be the worst part, but doesn't count in the spread.
+## What's proved, and what's only tested
+The proofs follow exact values from the formula that you type to the ladder or the refusal that's about
+to be printed. They don't cover the printing itself, and don't rule out a crash or a long wait.
+`stet prove --thorough` checks them, and `stet test --thorough --scripts` runs the tests.
 
-Ranking usually takes a moment, but the number of ladders triples with every two parts, and long
-coefficients slow every step. With 16-digit coefficients it can take two seconds for 16 parts, half a
-minute for 20, and several minutes for 24. At 30 it can be too long to wait for, and use gigabytes.
-`--ends high` and `--ends low` take a few seconds for 50 such parts, or for 100 with 4-digit
-coefficients. With 100 parts and 16 digits they can take minutes.
+### Proved for every formula
+**A formula that's accepted is read as you wrote it.** It has exactly the value that src/grammar.stet
+gives its text, with nothing rounded. Its text has no exponent over 999, and no label that disagrees
+with `--admittance`. Nor has it an `s` or `(` straight after a number over a number, unless that's
+written as in `3/4 s` and doesn't come straight after a `/`. An exponent doesn't count as the top
+number, so `s^2/4 s` is read as s^2 over 4s.
 
-A band-pass filter's load is only known once its ladder is finished, so if no load is practical, every
-ladder may have to be worked out. With five-digit parts that takes under a second for 20 of them, and
-up to about 30 seconds and a gigabyte for 26. One end alone can't build it, so there's no quick way.
-With more than 10,000 ladders to rank, you're first warned of the time and memory that it may take.
+**Every ladder folds back to your formula.** Its exact, unscaled parts and its load give exactly the
+impedance or the admittance that you entered. The two are proved equal at each whole s from 1 to
+2^63 - 1, which is far more points than two different formulas can share. No part or load is negative
+or zero, before or after scaling.
 
-## What's proved, and what's tested
-The proofs follow exact values from the formula that you type to the ladder or the refusal that's
-about to be printed. The printing is only tested, and so is the way that `--ohms`, `--hertz` and
-`--load` are read and passed on. The proofs don't rule out a crash or a long wait.
+**A refusal's reason is true.** The impedance fails the test that's named, and passes those before it.
+If a division fails, the steps before it are right and take the high end when they can, and what they
+leave has the fault that's named. Only a number above zero is called a plain resistor, and only an
+admittance of zero is called an open circuit.
 
-Proved, for every formula:
-- **Reading.** If a formula is accepted, it has exactly the value that its text has under the rules
-  in src/grammar.stet. No number is rounded, and canceling common factors doesn't change the value.
-- **No guessing.** A formula is never accepted with an `s` or a `(` straight after a number over a
-  number, unless that's written as in `3/4 s` and doesn't come straight after a `/`. An exponent
-  doesn't count as the top number, so `s^2/4 s` is accepted, as s^2 over 4s.
-- **Labels.** A formula that begins with `Z` is never accepted with `--admittance`, nor one that begins
-  with `Y` without it.
-- **Exponents.** A formula is never accepted with an exponent over 999 written in it.
-- **Folding back.** Folding any offered ladder's exact, unscaled values back up, with its load if it
-  has one, gives exactly the formula that was entered. With `--admittance`, it's the ladder's
-  admittance that does. The two are proved equal at each whole s from 1 to 2^63 - 1, which is far more
-  points than two different formulas can share.
-- **No negative parts.** No part or load is negative or zero, before or after scaling.
-- **Refusals.** The formula does fail the test that's named, and passes those before it. If a division
-  fails, the steps before it are right, and what they leave does have the fault that's named. With
-  `--admittance`, that's true of one over the formula, and only zero is called an open circuit.
-- **Refusals with a load.** The steps are right, and take the high end whenever it's allowed and has a
-  pole. What they leave does have the fault that's named. Only a number above zero is called a plain
-  resistor.
-- **The response warning.** Every suggestion's response is compared with that of the formula that you
-  entered, and the warning follows just if the comparison finds them too far apart. The comparison
-  itself is only tested.
-- **Scaling.** At the new frequency, a scaled part's impedance is `--ohms` times what it was at
-  1 rad/s, and a scaled load is `--ohms` times the exact one. The value used for 2 pi is only tested,
-  to 14 digits.
-- **Rating.** A ladder is rated as Ranking says: by how far its worst part or load is out of range, and
-  then by its spread. It's rated as practical just when every part and the load are. Adding a part,
-  with or without a load behind it, never improves a rating.
+**Scaling and rating follow the rules above.** At the new frequency, a part's impedance is `--ohms`
+times what it was at 1 rad/s, and a load is `--ohms` times the exact one. A ladder is rated by its worst
+part or load and then by its spread, and is rated as practical just when all of them are. Adding a part,
+with or without a load behind it, never improves a rating.
 
-Checked on every run, where the program would stop if one were false:
-- No ladder is listed after a less practical one, or after an equally practical one that takes the
-  high end later.
-- Canceling a common factor leaves no remainder, and no step fails once a formula has passed the
-  tests, or been divided down to a load.
+### Checked as it runs
+The program stops rather than list a ladder out of order. It also stops if canceling a common factor
+leaves a remainder, or if a step fails for a formula that it has already found it can build.
 
-Checked before every suggestion, which is left out if it fails:
-- The line that's to be printed is read back and divided down to a load, with the same `--admittance`
-  and `--ends`. It's proved that this check is never skipped, but what it does is only tested.
-- The suggestion has the same powers of s as your formula, and its coefficients are within 0.1% of
-  yours, as Rounded coefficients defines that. This comparison is proved.
+Before a suggestion is printed, its line is read back, divided down to a load with the same
+`--admittance` and `--ends`, and compared with your formula. It's left out unless it can be built, has
+the same powers of s, and is within 0.1% in every coefficient. It's proved that these checks are never
+skipped, and that the coefficients are compared correctly. It's also proved that its response is always
+compared with that of your formula, and that the warning follows just when the comparison finds too wide
+a gap.
 
-Only tested:
-- That every well-formed formula is accepted, that a division by zero is refused, and that the
-  grammar gives formulas their usual meaning. This is tried on random formulas.
-- A mistake's message and pointer, and that both spellings offered for `1/2s` and its like are
-  accepted and mean what they show.
-- That an exponent over 999 is pointed out at once, wherever it stands.
-- That every common factor is canceled, and that a formula which can be built is never refused. This
-  is compared with Foster's theorem, and tried on random circuits.
-- That with `--load` and both ends, a ladder with one load is never refused, and that a formula with
-  no resistance is treated as it is without `--load`. The first is tried on random ladders of up to
-  12 parts.
-- That a suggestion is found and is short enough, that its percentage is rounded up, and that it's
-  built when you enter it. test/filters.py tries hundreds of Butterworth and Chebyshev
-  filters, as impedances and as admittances, and enters each suggestion again.
-- That the comparison of responses finds any gap over 25%, and no other. This is tried on random peaks
-  just under, at and just over the limit, down to a bandwidth of 1e-30. test/filters.py checks the
-  warning against its own sweep of band-pass filters.
-- That with `--load` and both ends, a filter with a trap gets a suggestion or is told that traps aren't
-  tried, and that a refusal for any other fault doesn't mention them.
-- That after its first line, an admittance gets the output and exit code of one over the formula.
-- That no ladder is missed or listed twice, that those shown are the best of all, and that their
-  count is right. This is compared with trying every choice of ends for up to 10 parts, and with
-  the expected count for up to 16. With a load, those are 8 and 12 parts.
-- The options, including the prefixes and exponents of `--ohms`, `--hertz` and `--load`, and the
-  divisions that `--steps` shows.
-- That an unknown option is named, and never blamed on the formula. This is tried on random command
-  lines.
-- All printing: formulas, continued fractions, diagrams, values rounded to four digits, the figures
-  under a ladder, and a refusal's wording and step numbers. test/fold_back.py reads the diagrams,
-  parts lists, figures, steps and order back from the built program, and checks them in Python.
-  test/filters.py does that for loaded ladders' parts lists and order.
+### Only tested
+**Nothing proves that a good formula is accepted.** Random formulas test that the grammar has its usual
+meaning, that only mistakes such as a division by zero are refused, and that common factors are
+canceled. Foster's theorem and random circuits test that what can be built is never refused, with up to
+12 parts if there's a load. Other tests show that a formula with no resistance is treated the same with
+`--load`, and that an admittance is treated as one over it is.
+
+**Nothing proves that the list of ladders is complete.** Tests compare it with trying every choice of
+ends for up to 10 parts, or 8 with a load, to see that none is missed or repeated and that those shown
+are the best. They check the count for up to 16 parts, or 12 with a load.
+
+**Finding a suggestion is only tested,** and so are the check that it can be built, its length and the
+rounding of its percentage. test/filters.py tries hundreds of Butterworth and Chebyshev filters, and
+enters each suggestion again. The comparison of responses is tested against a sweep of band-pass
+filters, and on random peaks around the limit, down to a bandwidth of 1e-30.
+
+**The options and all of the printing are only tested.** That includes how `--ohms`, `--hertz` and
+`--load` are read and passed on, and the value of 2 pi, which is tested to 14 digits. It also includes
+every message, such as those for a mistake, an unknown option or a trap, and that a large exponent is
+pointed out at once. test/fold_back.py reads the built program's diagrams, lists of parts, figures,
+steps and order back, and checks them with Python's own arithmetic. test/filters.py does that for the
+lists and the order of loaded ladders.

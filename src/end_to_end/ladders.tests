@@ -285,3 +285,36 @@ test "--steps follows a ladder from the low end that starts with a shunt" with s
       == CommandResult { stdout: expected }
   })
 }
+
+test "README.md's first example runs as shown" with scenarios {
+  expected = """
+    Z(s) = (2s^4 + 5s^2 + 1) / (2s^3 + 3s)
+
+    The most practical 1 of 3 ladders of 4 parts. For more, use --top or --all.
+    Scaled from 1 ohm to 50 ohm and from 1 rad/s to 7.1 MHz.
+
+
+    Ladder 1: from the high end (Cauer I)
+    Z(s) = s + 1/(s + 1/(s + 1/(2s)))
+
+         L1        C2        L3        C4
+      1.121 uH  448.3 pF  1.121 uH  896.6 pF
+    o---UUUU-------+--------UUUU-------+
+                   |                   |
+                  ===                 ===
+                   |                   |
+    o--------------+-------------------+
+
+    Part  Placed  End   Value     Size       Exact, unscaled
+    L1    series  high  1.121 uH  practical  1 H
+    C2    shunt   high  448.3 pF  practical  1 F
+    L3    series  high  1.121 uH  practical  1 H
+    C4    shunt   high  896.6 pF  practical  2 F
+    Every part is practical, and the spread of values is 2x.
+
+    """
+  with_tool(() => {
+    expect run_command("'(s^4 + 5/2 s^2 + 1/2) / (s^3 + 3/2 s)' --ohms 50 --hertz 7.1M --top 1")
+      == CommandResult { stdout: expected }
+  })
+}
