@@ -53,7 +53,7 @@ pub fn Formula.as_resistor(self) -> Fraction? {
     @at(s) == Quotient { top: top.value(), bottom: bottom.value() }
   } by {
     polynomial.constants_never_change(@top, s)
-    polynomial.constants_never_change(@bottom, s)
+    polynomial.constants_never_change(@bottom, s)  // The bottom is a constant too.
   }
 
   if top.negative == bottom.negative { Fraction.of(top.abs(), bottom.abs()) } else { none }

@@ -89,7 +89,7 @@ pub fn Unfinished.peeled(self, end: End) -> Progress {
     prove every s: Int {
       if s > 0 { folded_onto(parts, rest.at(s), s).gives(@formula.at(s)) }
     } by {
-      still_folds_back(self, step, rest.at(s), s)
+      still_folds_back(self, step, rest.at(s), s)  // The reason is the same in all three cases.
     }
 
     return :unfinished(Unfinished { formula: @formula, parts, rest })

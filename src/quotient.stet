@@ -119,6 +119,6 @@ pub proof fn dividing_equals(a: Quotient, b: Quotient, c: Quotient, d: Quotient)
   require a.equals(c), b.equals(d)
   claim a.over(b).equals(c.over(d))
 
-  dividing_keeps_order(a, b, c, d)
-  dividing_keeps_order(c, d, a, b)  // Each side is at most the other.
+  dividing_keeps_order(a, b, c, d)  // The left side is at most the right.
+  dividing_keeps_order(c, d, a, b)  // The right side is at most the left.
 }
